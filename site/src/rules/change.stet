@@ -1,0 +1,100 @@
+// The ways in which a stretch of river can mispronounce a word.
+
+pub const vowels = "aeiou"
+pub const consonants = "bcdfghjklmnpqrstvwxyz"
+
+// This stands for the missing neighbor of a word's first or last letter.
+const edge: u8 = '#'
+
+pub table Place    | wording: Str {
+  anywhere         | "everywhere"
+  at_start         | "at the start"
+  at_end           | "at the end"
+  between_vowels   | "between vowels"
+  before_e_or_i    | "before e or i"
+  before_m_or_n    | "before m or n"
+  after_m_or_n     | "after m or n"
+  before_consonant | "before a consonant"
+}
+
+fn Place.lies_between(self, before: u8, after: u8) -> Bool {
+  match self {
+    :anywhere => true
+    :at_start => before == edge
+    :at_end => after == edge
+    :between_vowels => vowels.has(before) and vowels.has(after)
+    :before_e_or_i => after is 'e' | 'i'
+    :before_m_or_n => after is 'm' | 'n'
+    :after_m_or_n => before is 'm' | 'n'
+    :before_consonant => consonants.has(after)
+  }
+}
+
+// `becomes` has a letter for each of the change's sounds, in the same order.
+pub type Effect = becomes(Str) | drops | follows(u8) | leads(u8)
+
+pub table Change | sounds: Str | effect: Effect  | place: Place {
+  softening      | "ptk"       | :becomes("bdg") | :between_vowels
+  soft_start     | "ptk"       | :becomes("bdg") | :at_start
+  humming        | "ptk"       | :becomes("bdg") | :after_m_or_n
+  hardening      | "bdg"       | :becomes("ptk") | :anywhere
+  hard_ending    | "bdg"       | :becomes("ptk") | :at_end
+  puffing        | "pk"        | :becomes("fh")  | :anywhere
+  hissing        | "tk"        | :becomes("ss")  | :before_e_or_i
+  sighing        | "s"         | :becomes("h")   | :at_start
+  purring        | "s"         | :becomes("r")   | :between_vowels
+  rolling        | "l"         | :becomes("r")   | :between_vowels
+  lolling        | "r"         | :becomes("l")   | :before_consonant
+  melting        | "l"         | :becomes("u")   | :before_consonant
+  raising        | "eo"        | :becomes("iu")  | :anywhere
+  high_ending    | "eo"        | :becomes("iu")  | :at_end
+  lowering       | "iu"        | :becomes("eo")  | :anywhere
+  brightening    | "a"         | :becomes("e")   | :anywhere
+  rounding       | "a"         | :becomes("o")   | :before_m_or_n
+  clipping       | vowels      | :drops          | :at_end
+  late_start     | vowels      | :drops          | :at_start
+  trailing_off   | consonants  | :drops          | :at_end
+  slurring       | consonants  | :drops          | :before_consonant
+  hushing        | "h"         | :drops          | :anywhere
+  swallowing     | "ln"        | :drops          | :between_vowels
+  run_up         | "s"         | :leads('e')     | :at_start
+  padding        | consonants  | :follows('u')   | :before_consonant
+  singing        | consonants  | :follows('a')   | :at_end
+}
+
+// What one of the change's sounds turns into, when it's in the right place.
+pub fn Change.outcome(self, sound: u8) -> List<u8> {
+  match @effect {
+    :becomes(others) => [others[@sounds.find(sound) else panic("not one of its sounds")]]
+    :drops => []
+    :follows(extra) => [sound, extra]
+    :leads(extra) => [extra, sound]
+  }
+}
+
+fn Change.strikes(self, letters: [u8], at: Int) -> Bool {
+  before = if at == 0 { edge } else { letters[at - 1] }
+  after = if at == letters.size - 1 { edge } else { letters[at + 1] }
+  @sounds.has(letters[at]) and @place.lies_between(before, after)
+}
+
+fn Change.rewrite(self, letters: [u8], at: Int) -> List<u8> {
+  if @strikes(letters, at) { @outcome(letters[at]) } else { [letters[at]] }
+}
+
+// Each letter is judged once, by the neighbors that it arrived with. So a change never acts on its
+// own output.
+pub spec fn changed(change: Change, letters: [u8]) -> [u8] {
+  range_list(0, letters.size).flat_map(at => change.rewrite(letters, at))
+}
+
+pub fn Change.apply(self, arriving: Str) -> Text {
+  claim result.bytes == changed(self, arriving.bytes)
+
+  var leaving = ""
+  for at in 0..arriving.size {
+    for letter in @rewrite(arriving.bytes, at) { leaving.push(letter) }
+  }
+
+  leaving
+}

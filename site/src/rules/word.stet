@@ -1,0 +1,22 @@
+// The words that a player can whisper.
+
+pub const max_letters = 10
+
+pub type Word = Text where 1 <= it.size <= max_letters and it.bytes.all(c => c is 'a'..='z')
+
+pub type Problem = blank | not_letters | too_long
+
+// Reads what was typed. Capitals and the spaces round a word are forgiven.
+pub fn read(typed: Str) -> Word {
+  claim if is_typable(typed) { succeeds and result == typed }
+
+  letters = typed.trim().lower_ascii()
+  if letters.is_empty() { fail Problem.blank }
+  if not letters.bytes.all(c => c is 'a'..='z') { fail Problem.not_letters }
+  if letters.size > max_letters { fail Problem.too_long }
+  letters
+}
+
+spec fn is_typable(text: Str) -> Bool {
+  1 <= text.size <= 10 and every c in text.bytes { 'a' <= c <= 'z' }
+}
