@@ -72,20 +72,17 @@ pub fn Change.outcome(self, sound: u8) -> List<u8> {
   }
 }
 
-fn Change.strikes(self, letters: [u8], at: Int) -> Bool {
-  before = if at == 0 { edge } else { letters[at - 1] }
-  after = if at == letters.size - 1 { edge } else { letters[at + 1] }
-  @sounds.has(letters[at]) and @place.lies_between(before, after)
-}
-
-fn Change.rewrite(self, letters: [u8], at: Int) -> List<u8> {
-  if @strikes(letters, at) { @outcome(letters[at]) } else { [letters[at]] }
+fn Change.rewrite(self, before: u8, letter: u8, after: u8) -> List<u8> {
+  is_struck = @sounds.has(letter) and @place.lies_between(before, after)
+  if is_struck { @outcome(letter) } else { [letter] }
 }
 
 // Each letter is judged once, by the neighbors that it arrived with. So a change never acts on its
 // own output.
 pub spec fn changed(change: Change, letters: [u8]) -> [u8] {
-  range_list(0, letters.size).flat_map(at => change.rewrite(letters, at))
+  range_list(0, letters.size).flat_map(at => {
+    change.rewrite(letters.get(at - 1) else edge, letters[at], letters.get(at + 1) else edge)
+  })
 }
 
 pub fn Change.apply(self, arriving: Str) -> Text {
@@ -93,7 +90,9 @@ pub fn Change.apply(self, arriving: Str) -> Text {
 
   var leaving = ""
   for at in 0..arriving.size {
-    for letter in @rewrite(arriving.bytes, at) { leaving.push(letter) }
+    before = if at == 0 { edge } else { arriving[at - 1] }
+    after = if at == arriving.size - 1 { edge } else { arriving[at + 1] }
+    for letter in @rewrite(before, arriving[at], after) { leaving.push(letter) }
   }
 
   leaving
