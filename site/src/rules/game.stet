@@ -1,0 +1,164 @@
+// What a player has found out about one river, and the moves that find out more.
+import ./change { Change }
+import ./course { carry }
+import ./puzzle { Puzzle, Request }
+import ./river { Evidence, River, is_on_offer }
+import ./word { Word }
+
+// A whisper is a test until every label is confirmed, and a message afterward. Evidence is the word
+// that came with a rejection.
+pub type Purpose = test | message | evidence
+
+pub data Note { village: Int, said: Word, heard: Text, purpose: Purpose }
+pub data Rejection { village: Int, labels: List<Change>, evidence: Evidence }
+
+// What the player has written on a village's reach, with a label or a blank for each stretch.
+pub data Survey { labels: List<Change?>, is_confirmed: Bool = false }
+
+pub type Game {
+  pub readonly puzzle: Puzzle,
+  pub readonly surveys: List<Survey>,
+  pub readonly notes: List<Note> = [],
+  pub readonly rejections: List<Rejection> = [],
+}
+  claim @surveys.size == @puzzle.river.villages.size
+  claim every village, survey in @surveys { is_sound(survey, @puzzle.river, village) }
+  // The notebook never lies.
+  claim every note in @notes {
+    @puzzle.river.has(note.village)
+      and note.heard.bytes == @puzzle.river.echo(note.village, note.said)
+  }
+  // No message is sent until the whole river is labeled.
+  claim every note in @notes {
+    if note.purpose == :message {
+      every survey in @surveys { survey.is_confirmed }
+    }
+  }
+  // Whenever labels were rejected, the word that came with them exposes a real difference.
+  claim every rejection in @rejections { is_justified(rejection, @puzzle.river) }
+
+// Every label is from the phrasebook, and a confirmed one is true.
+spec fn is_sound(survey: Survey, river: River, village: Int) -> Bool {
+  reach = river.villages[village].reach
+  survey.labels.size == reach.size and every part, label in survey.labels {
+    (if label is some(change) { river.phrasebook.has(change) })
+      and (if survey.is_confirmed { label == reach[part] })
+  }
+}
+
+spec fn is_justified(rejection: Rejection, river: River) -> Bool {
+  (village, evidence) = (rejection.village, rejection.evidence)
+  river.has(village)
+    and evidence.heard.bytes == river.echo(village, evidence.said)
+    and evidence.predicted.bytes == river.echo_with(village, rejection.labels, evidence.said)
+    and evidence.predicted != evidence.heard
+}
+
+pub fn Game.new(puzzle: Puzzle) -> Game {
+  surveys = puzzle.river.villages.map(village => {
+    Survey { labels: List<Change?>.filled(village.reach.size, none) }
+  })
+
+  Game { puzzle, surveys }
+}
+
+pub fn Game.is_charted(self) -> Bool { @surveys.all(survey => survey.is_confirmed) }
+
+pub fn Game.is_delivered(self, request: Request) -> Bool {
+  @notes.any(note => note.delivers(request))
+}
+
+pub fn Note.delivers(self, request: Request) -> Bool {
+  @purpose == :message and @village == request.village and @heard == request.message
+}
+
+pub fn Game.is_won(self) -> Bool {
+  @is_charted() and @puzzle.requests.all(request => @is_delivered(request))
+}
+
+pub fn Game.whisper(edit self, village: Int, said: Word) {
+  require @puzzle.river.has(village)
+
+  // A player who has labeled the river is never asked for the impossible.
+  claim every request in @puzzle.requests {
+    if @is_charted() and village == request.village and said == request.source {
+      @is_delivered(request)
+    }
+  }
+
+  purpose: Purpose = if @is_charted() { :message } else { :test }
+  @notes.push(Note { village, said, heard: @puzzle.river.hear(village, said), purpose })
+}
+
+// Writes a label on a stretch, or rubs it out. A confirmed label stays as it is.
+pub fn Game.pencil(edit self, village: Int, part: Int, label: Change?) {
+  survey = @surveys.get(village) else return
+  if survey.is_confirmed or not (0 <= part < survey.labels.size) { return }
+  if label is some(change) and not @puzzle.river.phrasebook.has(change) { return }
+  @surveys[village].labels[part] = label
+}
+
+// A reach's labels, or none if any is still blank.
+pub fn Survey.filled_labels(self) -> List<Change>? {
+  claim (result is none) == any label in @labels { label is none }
+  claim if result is some(filled) {
+    filled.size == @labels.size and every part, label in @labels { label == filled[part] }
+  }
+
+  if @labels.any(label => label is none) { return none }
+  @labels.map(label => label else panic("a blank was missed"))
+}
+
+// Where a reach's labels stand. They're checked from the sea upward, because evidence about a
+// stretch means nothing to someone who doesn't know what happens below it.
+pub type Standing =
+  | confirmed
+  | blank
+  | waiting_for(village: Int)
+  | rejected(Evidence)
+  | ready(List<Change>)
+
+pub fn Game.standing(self, village: Int) -> Standing {
+  require @puzzle.river.has(village)
+
+  if @surveys[village].is_confirmed { return :confirmed }
+  if @puzzle.river.villages[village].into is some(next) and not @surveys[next].is_confirmed {
+    return :waiting_for(next)
+  }
+
+  labels = @surveys[village].filled_labels() else return :blank
+  if @rejection_of(village, labels) is some(rejection) { return :rejected(rejection.evidence) }
+  :ready(labels)
+}
+
+pub fn Game.rejection_of(self, village: Int, labels: [Change]) -> Rejection? {
+  @rejections.first_where(rejection => rejection.village == village and rejection.labels == labels)
+}
+
+// Confirms a reach's labels or rejects them, if they're ready to be checked.
+pub fn Game.check(edit self, village: Int) {
+  require @puzzle.river.has(village)
+  claim if old @standing(village) is :ready(labels) {
+    if labels == @puzzle.river.villages[village].reach {
+      @standing(village) is :confirmed
+    } else {
+      @standing(village) is :rejected(_)
+    }
+  }
+
+  :ready(labels) = @standing(village) else return
+  if @puzzle.river.judge(village, labels) is some(evidence) {
+    @notes.push(Note { village, said: evidence.said, heard: evidence.heard, purpose: :evidence })
+    @rejections.push(Rejection { village, labels, evidence })
+  } else {
+    @surveys[village].is_confirmed = true
+  }
+}
+
+// What the player's own labels say that the mouth will repeat, or none if there's a blank on the
+// way.
+pub fn Game.predict(self, village: Int, said: Str) -> Text? {
+  var course = List<Change>()
+  for passed in @puzzle.river.route(village) { course += try @surveys[passed].filled_labels() }
+  carry(course, said)
+}

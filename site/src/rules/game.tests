@@ -1,0 +1,77 @@
+import ./puzzle { two_messages }
+
+fn Game.label(edit self, village: Int, labels: [Change]) {
+  for part, label in labels { @pencil(village, part, label) }
+  @check(village)
+}
+
+pub fn charted_game() -> Game {
+  var game = Game(two_messages())
+  game.label(0, [:hushing])
+  game.label(1, [:softening, :clipping])
+  game.label(2, [:puffing])
+  game
+}
+
+test "labels are checked from the sea upward" {
+  var game = Game(two_messages())
+  game.label(2, [:puffing])
+  expect game.standing(2) == :waiting_for(0)
+  game.label(0, [:hushing])
+  expect game.standing(2) == :ready([:puffing])
+  game.check(2)
+  expect game.standing(2) == :confirmed and not game.is_charted()
+}
+
+test "both stretches of a waterfall need a label before either is checked" {
+  var game = Game(two_messages())
+  game.label(0, [:hushing])
+  game.label(1, [:softening])
+  expect game.standing(1) == :blank and game.rejections.is_empty()
+}
+
+test "a rejection puts its word in the notebook, and counts only once" {
+  var game = Game(two_messages())
+  game.label(0, [:clipping])
+  game.label(0, [:softening])
+  game.label(0, [:clipping])
+  expect game.standing(0) == :rejected(Evidence { said: "ata", predicted: "at", heard: "ata" })
+  expect game.rejections.size == 2 and game.notes.size == 2
+  expect game.notes[0] == Note { village: 0, said: "ata", heard: "ata", purpose: :evidence }
+}
+
+test "a confirmed label can't be changed, and one that isn't on offer can't be written" {
+  var game = Game(two_messages())
+  game.label(0, [:hushing])
+  game.pencil(0, 0, none)
+  game.pencil(2, 0, :raising)
+  expect game.surveys[0].labels == [some(Change.hushing)] and game.surveys[2].labels[0] is none
+}
+
+test "a prediction follows the labels and not the river, and needs them all the way down" {
+  var game = Game(two_messages())
+  game.pencil(2, 0, :softening)
+  expect game.predict(2, "hata") is none
+  game.pencil(0, 0, :clipping)
+  expect game.predict(2, "hata") == "had"
+}
+
+test "a message counts only after the labeling, from its own village, and letter for letter" {
+  var early = Game(two_messages())
+  early.whisper(1, "matha")
+  expect not early.is_delivered(early.puzzle.requests[0])
+
+  var game = charted_game()
+  game.whisper(0, "mat")
+  game.whisper(1, "mata")
+  expect not game.is_delivered(game.puzzle.requests[0])
+  game.whisper(1, "matha")
+  expect game.is_delivered(game.puzzle.requests[0]) and not game.is_won()
+}
+
+test "any word that arrives as the message will do" {
+  var game = charted_game()
+  game.whisper(1, "mat")
+  game.whisper(2, "hfah")
+  expect game.is_won()
+}
