@@ -128,6 +128,13 @@ pub fn River.feeders(self, village: Int) -> List<Int> {
   @numbers().filter(other => @villages[other].into == village)
 }
 
+// The villages that have nothing above them, in an order in which no two branches would cross.
+pub fn River.springs(self) -> List<Int> {
+  @numbers()
+    .filter(village => @feeders(village).is_empty())
+    .sorted_by(spring => @route(spring).reversed())
+}
+
 // A word for which the labels predict one thing, and the mouth says another.
 pub data Evidence { said: Word, predicted: Text, heard: Text }
 

@@ -1,0 +1,120 @@
+// Lays a river out on the map, with its springs at the top and the sea at the bottom.
+import math { pi }
+import random { Rng }
+import ../rules/river { River }
+import ./point { Point }
+
+pub const width = 720.0
+pub const height = 820.0
+pub const mouth = Point { x: 360.0, y: 700.0 }
+
+const highest_spring = 135.0
+const steps_in_a_stream = 40
+
+// The line that one stretch of water follows, going downstream.
+pub data Stream { points: List<Point> }
+
+// The river passes `landing`, and the village's houses and its sign stand at `square`.
+pub data Town { landing: Point, square: Point, streams: List<Stream> }
+
+// There's a town for each village, in the same order. The seed decides the bends and the scenery.
+pub data Chart { towns: List<Town>, seed: Int }
+
+pub fn Chart.new(river: River, seed: Int) -> Chart {
+  var rng = random.new(seed)
+  landings = river.numbers().map(village => place_landing(river, village, edit rng))
+  reaches = river.numbers().map(village => {
+    end = river.villages[village].into.map(next => landings[next]) else mouth
+    streams(landings[village], end, river.villages[village].reach.size, edit rng)
+  })
+
+  water = reaches.flat_map(reach => reach.flat_map(stream => stream.points))
+  towns = river.numbers().map(village => {
+    landing = landings[village]
+    is_spring = river.feeders(village).is_empty()
+    square = if is_spring { landing + Point { y: -32.0 } } else { drier_bank(landing, water) }
+    Town { landing, square, streams: reaches[village] }
+  })
+
+  Chart { towns, seed }
+}
+
+fn place_landing(river: River, village: Int, edit rng: Rng) -> Point {
+  longest = river.numbers().map(other => river.course(other).size).max() else 1
+  climb = F64(river.course(village).size) / F64(longest)
+  Point {
+    x: column(river, village) + (rng.float() - 0.5) * 30.0,
+    y: mouth.y - climb * (mouth.y - highest_spring),
+  }
+}
+
+// The springs are spread evenly across the map. Any other village is midway between its feeders,
+// and drawn in a little toward the mouth.
+fn column(river: River, village: Int) -> F64 {
+  feeders = river.feeders(village)
+  if not feeders.is_empty() {
+    midway = feeders.sum(feeder => column(river, feeder)) / F64(feeders.size)
+    return midway + (mouth.x - midway) * 0.3
+  }
+
+  springs = river.springs()
+  place = springs.find(village) else panic("a village with no feeders is a spring")
+  width * (F64(place) + 0.5) / F64(springs.size)
+}
+
+// Picks the side of the river that has more room for houses.
+fn drier_bank(landing: Point, water: [Point]) -> Point {
+  (left, right) = (landing + Point { x: -92.0, y: 30.0 }, landing + Point { x: 92.0, y: 30.0 })
+  if room_at(left, water) > room_at(right, water) { left } else { right }
+}
+
+fn room_at(square: Point, water: [Point]) -> F64 {
+  roofs = square + Point { y: -20.0 }
+  water.map(point => (point - roofs).length()).min() else width
+}
+
+fn streams(start: Point, end: Point, count: Size, edit rng: Rng) -> List<Stream> {
+  line = meander(start, end, count * steps_in_a_stream, edit rng)
+  List.filled_by(count, part => {
+    Stream { points: line[part * steps_in_a_stream..=(part + 1) * steps_in_a_stream] }
+  })
+}
+
+// The bends die away at each end, so that streams meet cleanly.
+fn meander(start: Point, end: Point, steps: Size, edit rng: Rng) -> List<Point> {
+  span = end - start
+  bends = max(2.0, (span.length() / 85.0).round())
+  swing = min(span.length() * 0.1, 17.0 + 8.0 * rng.float())
+  side = if rng.chance(0.5) { 1.0 } else { -1.0 }
+  List.filled_by(steps + 1, step => {
+    share = F64(step) / F64(steps)
+    sway = (share * bends * pi).sin() * (share * pi).sin()
+    start.toward(end, share) + span.across() * (side * swing * sway)
+  })
+}
+
+// The point that's this share of the way down the stream, from 0 to 1.
+pub fn Stream.point_at(self, share: F64) -> Point {
+  position = share * F64(steps_in_a_stream)
+  step = position.to_int_clamped(0, steps_in_a_stream - 1)
+  @points[step].toward(@points[step + 1], position - F64(step))
+}
+
+// Both banks, as one closed shape.
+pub fn Stream.outline(self) -> List<Point> {
+  var left = List<Point>(), right = List<Point>()
+  for step, center in @points {
+    heading = @points[min(step + 1, steps_in_a_stream)] - @points[max(step - 1, 0)]
+    to_bank = heading.across() * half_width(center)
+    left.push(center + to_bank)
+    right.push(center - to_bank)
+  }
+
+  left + right.reversed()
+}
+
+// The river widens as it falls.
+pub fn half_width(center: Point) -> F64 {
+  fallen = (center.y - highest_spring) / (mouth.y - highest_spring)
+  5.5 + 10.0 * fallen
+}

@@ -1,0 +1,15 @@
+path { stroke-linecap: round; stroke-linejoin: round }
+
+.bank { fill: var(--sand); stroke: var(--sand); stroke-width: 14 }
+.stream { fill: var(--water); stroke: var(--water); stroke-width: 1 }
+
+.current {
+  fill: none;
+  stroke: var(--foam);
+  stroke-width: 2;
+  stroke-dasharray: 12 34;
+  opacity: 0.7;
+  animation: flow 2.4s linear infinite;
+}
+
+@keyframes flow { to { stroke-dashoffset: -46 } }
