@@ -1,12 +1,14 @@
-import ./map/chart { Chart }
+import widgets/tooltips { Tooltips }
 import ./map/river_map { RiverMap }
-import ./rules/atlas { Level }
+import ./panel/panel { Panel }
 
 view Page() {
-  live river = Level.hearsay.plan().puzzle().river
-
   <div class="app">
     <header><h1>"The Gossiping River"</h1></header>
-    <main><RiverMap river={@river} chart={Chart(@river, 1)}/></main>
+    <main>
+      <RiverMap/>
+      <Panel/>
+    </main>
+    <Tooltips/>
   </div>
 }

@@ -1,8 +1,49 @@
 import test_tabs { css, open_tab }
+import ./player { notes, whisper }
 
-test "the map has a sign for each village, and water for each stretch" with test_tabs {
+with test_tabs
+
+test "the map has a sign for each village, and lights the way from the chosen one to the sea" {
   tab = open_tab("/")
-  expect tab.texts(css(".sign"))
-    == ["Last Word", "Murmurby", "Aside", "Old Wives", "Small Talk", "Chitchat"]
-  expect tab.count(css(".current")) == 8 and tab.count(css(".waterfall")) == 2
+  expect tab.texts(css(".sign")) == ["Chinwag", "Earshot", "Natterby"]
+  expect tab.count(css(".current")) == 3 and tab.count(css(".lit")) == 1
+  tab.type("Village", "Natterby")
+  expect tab.texts(css(".sign[aria-pressed=true]")) == ["Natterby"] and tab.count(css(".lit")) == 2
+}
+
+test "each village's whispers are noted under it, newest first" {
+  tab = open_tab("/")
+  whisper(tab, "Chinwag", "hata")
+  whisper(tab, "Natterby", "hata")
+  whisper(tab, "Natterby", " Atha ")
+  expect notes(tab) == ["atha → ata", "hata → ada"] and tab.value("Word") == ""
+  expect tab.texts(css(".notes mark")) == ["h", "h", "t", "d"]
+  tab.type("Village", "Chinwag")
+  expect notes(tab) == ["hata → ata"]
+}
+
+test "a word can arrive as silence" {
+  tab = open_tab("/")
+  whisper(tab, "Earshot", "ha")
+  expect notes(tab) == ["ha → silence"]
+}
+
+test "a word that can't be whispered is explained, and left to be corrected" {
+  (typed, advice) = each(
+    ("", "Type a word first. Any nonsense will do."),
+    ("two words", "The river carries one word at a time, in the letters a to z."),
+    ("abcdefghijk", "That's too much of a mouthful. Keep it to 10 letters."),
+  )
+  tab = open_tab("/")
+  whisper(tab, "Chinwag", typed)
+  expect tab.is_visible(advice) and tab.value("Word") == typed and notes(tab).is_empty()
+  tab.type("Word", "pa")
+  expect not tab.is_visible(advice)
+}
+
+test "the dice make up a word that's ready to whisper" {
+  tab = open_tab("/")
+  tab.click("Make up a word")
+  tab.press("enter")
+  expect notes(tab).size == 1
 }

@@ -16,14 +16,3 @@
 }
 
 svg { position: absolute; inset: 0; width: 100%; height: 100%; overflow: visible }
-
-.pin { position: absolute; translate: -50% -50%; width: max-content }
-
-.sign {
-  display: grid;
-  padding: 0.2em 0.7em;
-  border: 1.5px solid var(--outline);
-  border-radius: 0.3em;
-  background: var(--paper);
-  font: 700 1em/1.25 var(--font-heading);
-}

@@ -1,6 +1,7 @@
 path { stroke-linecap: round; stroke-linejoin: round }
 
 .bank { fill: var(--sand); stroke: var(--sand); stroke-width: 14 }
+.lit { stroke: light-dark(#f3bd55, #a9823a); stroke-width: 9 }
 .stream { fill: var(--water); stroke: var(--water); stroke-width: 1 }
 
 .current {

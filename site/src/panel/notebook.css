@@ -1,0 +1,16 @@
+section > p { margin: 0; font-size: 0.875rem }
+
+ol { margin: 0; padding: 0; list-style: none }
+
+li {
+  display: flex;
+  flex-wrap: wrap;
+  align-items: center;
+  justify-content: space-between;
+  gap: 0 0.75rem;
+  margin: 0;
+  padding: 0.35rem 0;
+  border-bottom: 1px dashed var(--border);
+}
+
+.words { font-size: 1.2rem; overflow-wrap: anywhere }

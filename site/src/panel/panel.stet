@@ -1,0 +1,15 @@
+// The column beside the map.
+import ../play
+import ./notebook { Notebook }
+import ./whisper_form { WhisperForm }
+
+pub view Panel() {
+  <div class="panel">
+    <hgroup>
+      <h2>{play.plan.title}</h2>
+      <p>{play.plan.lesson}</p>
+    </hgroup>
+    <WhisperForm/>
+    <Notebook/>
+  </div>
+}

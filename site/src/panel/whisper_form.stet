@@ -1,0 +1,70 @@
+// The form in which the player chooses a village and whispers a word there.
+import icons { Icon }
+import ../play
+import ../rules/nonsense { make_up_word }
+import ../rules/word { Problem, max_letters }
+
+table advice(problem: Problem) -> Text {
+  :blank       => "Type a word first. Any nonsense will do."
+  :not_letters => "The river carries one word at a time, in the letters a to z."
+  :too_long    => "That's too much of a mouthful. Keep it to {max_letters} letters."
+}
+
+pub view WhisperForm() {
+  var typed = ""
+  var problem: Problem? = none
+
+  fn submit() {
+    said = word.read(@typed) catch e {
+      @problem = e
+      return
+    }
+
+    play.whisper(said)
+    @typed = ""
+  }
+
+  fn invent() {
+    @typed = make_up_word(Random.below(1_000_000))
+    @problem = none
+    Window.focus("word")
+  }
+
+  <form on.submit={submit()}>
+    <div class="place">
+      <label for="word">"Whisper at"</label>
+      <select aria-label="Village" value={play.village} on.change={play.go_to(value)}>
+        for number, village in play.river.villages key number {
+          <option value="{number}">{village.name}</option>
+        }
+      </select>
+    </div>
+    <div class="entry">
+      <input
+        id="word"
+        aria-label="Word"
+        aria-describedby="word-advice"
+        aria-invalid={if @problem is not none { "true" }}
+        placeholder="a made-up word"
+        autocomplete="off"
+        autocapitalize="none"
+        spellcheck="false"
+        value={edit @typed}
+        on.input={@problem = none}
+      />
+      <button
+        type="button"
+        class="icon"
+        aria-label="Make up a word"
+        data-tip="Make up a word"
+        on.click={invent()}
+      >
+        <Icon name={icons.dices}/>
+      </button>
+      <button class="primary">"Whisper"</button>
+    </div>
+    <p id="word-advice" class="danger" role="alert">
+      if @problem is some(problem) { {advice(problem)} }
+    </p>
+  </form>
+}

@@ -1,0 +1,26 @@
+// The page keeps only the moves that were made, and works the game out from them. So whatever the
+// list holds, the game keeps its rules.
+import ./change { Change }
+import ./game { Game }
+import ./puzzle { Puzzle }
+import ./word { Word }
+
+pub type Move =
+  | whisper(village: Int, said: Word)
+  | pencil(village: Int, part: Int, label: Change?)
+  | check(village: Int)
+
+// A move at a village that the river doesn't have is passed over.
+pub fn replay(puzzle: Puzzle, moves: [Move]) -> Game {
+  var game = Game(puzzle)
+  for move in moves {
+    match move {
+      :whisper(village, said) if game.puzzle.river.has(village) => game.whisper(village, said)
+      :check(village) if game.puzzle.river.has(village) => game.check(village)
+      :pencil(village, part, label) => game.pencil(village, part, label)
+      else => continue
+    }
+  }
+
+  game
+}
