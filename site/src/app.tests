@@ -1,4 +1,4 @@
-import test_tabs { css, open_tab }
+import test_tabs { css, open_tab, wait }
 import ./player { notes, whisper }
 
 with test_tabs
@@ -45,5 +45,6 @@ test "the dice make up a word that's ready to whisper" {
   tab = open_tab("/")
   tab.click("Make up a word")
   tab.press("enter")
+  wait(2s)
   expect notes(tab).size == 1
 }

@@ -10,7 +10,16 @@ pub live river = @puzzle.river
 pub live layout = Chart(@river, 1)
 
 var history: List<Move> = []
-pub live game = replay(@puzzle, @history)
+
+// A whisper is recorded at once, but the game leaves it out until it has floated down to the sea.
+pub live game = replay(@puzzle, @history[..@history.size - @moves_afloat])
+live moves_afloat = if @voyage is none { 0 } else { 1 }
+
+pub data Voyage { village: Int, said: Word }
+pub var voyage: Voyage? = none
+
+// How many stretches the voyage has covered.
+pub var drifted = 0.0
 
 // The village where the player is standing.
 pub var village = 0
@@ -19,4 +28,38 @@ pub fn name_of(number: Int) -> Text { @river.villages[number].name }
 
 pub fn go_to(number: Int) { @village = number }
 
-pub fn whisper(said: Word) { @history.push(:whisper(@village, said)) }
+pub fn whisper(said: Word) {
+  make(:whisper(@village, said))
+  if not Window.matches_media("(prefers-reduced-motion: reduce)") {
+    float(Voyage { village: @village, said })
+  }
+}
+
+// A new move doesn't wait for a word that's still afloat, which arrives at once.
+fn make(move: Move) {
+  land()
+  @history.push(move)
+}
+
+fn land() {
+  float.stop()
+  @voyage = none
+}
+
+action float(voyage: Voyage) {
+  restart if running
+
+  @voyage = voyage
+  @drifted = 0.0
+  length = F64(@river.course(voyage.village).size)
+
+  // A long river runs faster, so that no voyage tries the player's patience.
+  milliseconds = 700.0 + 350.0 * length
+  start = await Window.next_frame()
+  while @drifted < length {
+    now = await Window.next_frame()
+    @drifted = min((now - start) / milliseconds, 1.0) * length
+  }
+
+  @voyage = none
+}

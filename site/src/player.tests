@@ -1,10 +1,17 @@
 // The things that a player does, for the page tests to share.
-import test_tabs { BrowserTab, css }
+import test_tabs { BrowserTab, css, wait }
 
-pub fn whisper(tab: BrowserTab, village: Str, word: Str) {
+pub fn start_whisper(tab: BrowserTab, village: Str, word: Str) {
   tab.click(css(".sign", text: village))
   tab.type("Word", word)
   tab.click("Whisper")
+}
+
+// Whispers a word, and waits for it to reach the sea.
+pub fn whisper(tab: BrowserTab, village: Str, word: Str) {
+  tab.set_frame_rate(4)
+  start_whisper(tab, village, word)
+  wait(3s)
 }
 
 pub fn notes(tab: BrowserTab) -> List<Text> { tab.texts(css(".notes .words")) }

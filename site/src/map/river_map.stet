@@ -3,6 +3,7 @@ import ../play
 import ./chart { height, width }
 import ./scenery { Land }
 import ./signs { VillageSign }
+import ./voyage { Drifter, Mouth }
 import ./water { Water }
 
 pub view RiverMap() {
@@ -15,6 +16,8 @@ pub view RiverMap() {
       for village, town in play.layout.towns key village {
         <VillageSign village={village} at={town.square}/>
       }
+      <Mouth/>
+      if play.voyage is some(voyage) { <Drifter voyage={voyage}/> }
     </div>
   </section>
 }

@@ -1,0 +1,45 @@
+import test_tabs { css, open_tab, wait }
+import ../player { notes, start_whisper }
+
+with test_tabs
+
+test "a word sinks out of sight, and isn't heard until it has reached the mouth" {
+  tab = open_tab("/")
+  start_whisper(tab, "Natterby", "hata")
+  expect tab.texts(css(".drifter")) == ["hata"]
+  wait(800ms)
+  expect tab.texts(css(".drifter")) == [""] and notes(tab).is_empty()
+  expect tab.texts(css(".mouth")) == ["The mouth is listening"]
+  wait(800ms)
+  expect tab.count(css(".drifter")) == 0 and notes(tab) == ["hata → ada"]
+  expect tab.texts(css(".mouth .spelling")) == ["ada"]
+}
+
+test "a word sets out from its village, and floats toward the mouth" {
+  tab = open_tab("/")
+  start_whisper(tab, "Earshot", "pa")
+  (start, sign) =
+    (tab.bounding_box(css(".drifter")), tab.bounding_box(css(".sign", text: "Earshot")))
+  expect (start.x - sign.x).abs() < 40.0 and (start.y - sign.y).abs() < 40.0
+  wait(1350ms)
+  (end, bubble) = (tab.bounding_box(css(".drifter")), tab.bounding_box(css(".mouth")))
+  expect bubble.x < end.x < bubble.x + bubble.width and 0.0 < bubble.y - end.y < 100.0
+}
+
+test "a second whisper doesn't lose the first" {
+  tab = open_tab("/")
+  start_whisper(tab, "Natterby", "hata")
+  wait(300ms)
+  start_whisper(tab, "Natterby", "opo")
+  expect notes(tab) == ["hata → ada"]
+  wait(2s)
+  expect notes(tab) == ["opo → obo", "hata → ada"]
+}
+
+test "walking to another village doesn't change where a word came from" {
+  tab = open_tab("/")
+  start_whisper(tab, "Natterby", "hata")
+  tab.type("Village", "Earshot")
+  wait(2s)
+  expect notes(tab).is_empty() and tab.texts(css(".mouth .spelling")) == ["ada"]
+}
