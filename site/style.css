@@ -17,6 +17,7 @@
 }
 
 body { background: var(--paper) }
+h2 { font-family: var(--font-heading) }
 
 @media (prefers-reduced-motion: reduce) {
   *, ::before, ::after { animation: none !important }

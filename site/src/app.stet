@@ -1,6 +1,7 @@
 import widgets/tooltips { Tooltips }
 import ./map/river_map { RiverMap }
 import ./panel/panel { Panel }
+import ./phrasebook { Phrasebook }
 
 view Page() {
   <div class="app">
@@ -9,6 +10,7 @@ view Page() {
       <RiverMap/>
       <Panel/>
     </main>
+    <Phrasebook/>
     <Tooltips/>
   </div>
 }

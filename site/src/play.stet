@@ -1,6 +1,8 @@
 // The state of the game that's being played.
 import ./map/chart { Chart }
 import ./rules/atlas { Level }
+import ./rules/change { Change }
+import ./rules/river { Stretch }
 import ./rules/moves { Move, replay }
 import ./rules/word { Word }
 
@@ -23,6 +25,14 @@ pub var drifted = 0.0
 
 // The village where the player is standing.
 pub var village = 0
+
+pub live notes_here = @game.notes.filter(note => note.village == @village)
+
+pub fn label_of(stretch: Stretch) -> Change? { @game.surveys[stretch.village].labels[stretch.part] }
+
+pub fn pencil(stretch: Stretch, label: Change?) {
+  make(:pencil(stretch.village, stretch.part, label))
+}
 
 pub fn name_of(number: Int) -> Text { @river.villages[number].name }
 

@@ -15,3 +15,11 @@ pub fn whisper(tab: BrowserTab, village: Str, word: Str) {
 }
 
 pub fn notes(tab: BrowserTab) -> List<Text> { tab.texts(css(".notes .words")) }
+
+// `stretch` is the name of one that has no label yet.
+pub fn pencil(tab: BrowserTab, stretch: Str, label: Str) {
+  tab.click("{stretch}: no label")
+  tab.click(label)
+}
+
+pub fn tags(tab: BrowserTab) -> List<Text> { tab.texts(css(".tag")) }

@@ -2,7 +2,8 @@
 import ../play
 import ./chart { height, width }
 import ./scenery { Land }
-import ./signs { VillageSign }
+import ./signs { StretchTag, VillageSign }
+import ../rules/river { Stretch }
 import ./voyage { Drifter, Mouth }
 import ./water { Water }
 
@@ -15,6 +16,9 @@ pub view RiverMap() {
       </svg>
       for village, town in play.layout.towns key village {
         <VillageSign village={village} at={town.square}/>
+        for part, stream in town.streams key part {
+          <StretchTag stretch={Stretch { village, part }} at={stream.point_at(0.5)}/>
+        }
       }
       <Mouth/>
       if play.voyage is some(voyage) { <Drifter voyage={voyage}/> }

@@ -15,3 +15,17 @@ button:hover { scale: 1.06 }
 .sign::before { content: ""; position: absolute; inset: -2.8em 15% 0 }
 
 .sign[aria-pressed="true"] { border-color: var(--chosen); background: var(--chosen); color: var(--paper) }
+
+.tag {
+  padding: 0.2em 0.55em;
+  border: 1.5px dashed var(--edge);
+  border-radius: 0.6em;
+  background: var(--paper);
+  font-size: 1em;
+  line-height: 1.15;
+  box-shadow: 0 0.1em 0.3em rgb(0 30 50 / 0.2);
+}
+
+.tag b { font-family: var(--font-heading) }
+.tag small { font-size: 0.8em; color: inherit }
+.tag.blank { place-content: center; width: 2em; height: 2em; padding: 0; border-radius: 50%; font-size: 1.15em }

@@ -1,5 +1,8 @@
 // The things on the map that can be read and pressed.
+import ../phrasebook { open_phrasebook }
 import ../play
+import ../rules/river { Stretch }
+import ../rules/wording { describe, formula, name_stretch }
 import ./chart { height, width }
 import ./point { Point }
 
@@ -21,6 +24,27 @@ pub view VillageSign(village: Int, at: Point) {
       }
     >
       {play.name_of(village)}
+    </button>
+  </Pin>
+}
+
+pub view StretchTag(stretch: Stretch, at: Point) {
+  live label = play.label_of(stretch)
+  live reading = @label.map(change => describe(change)) else "no label"
+
+  <Pin at={at}>
+    <button
+      class="plain tag"
+      class.blank={@label is none}
+      aria-label="{name_stretch(play.river, stretch)}: {@reading}"
+      on.click={open_phrasebook(stretch)}
+    >
+      if @label is some(change) {
+        <b>{formula(change)}</b>
+        <small>" {change.place.wording}"</small>
+      } else {
+        <b>"?"</b>
+      }
     </button>
   </Pin>
 }

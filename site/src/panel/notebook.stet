@@ -4,15 +4,13 @@ import ../rules/game { Note }
 import ../spelling { Echo }
 
 pub view Notebook() {
-  live notes = play.game.notes.filter(note => note.village == play.village)
-
   <section aria-labelledby="notebook">
     <h3 id="notebook">"Heard from {play.name_of(play.village)}"</h3>
-    if @notes.is_empty() {
+    if play.notes_here.is_empty() {
       <p class="muted">"Nothing yet. What you whisper here will be written down."</p>
     }
     <ol class="notes">
-      for i, note in reverse @notes key i { <Entry note={note}/> }
+      for i, note in reverse play.notes_here key i { <Entry note={note}/> }
     </ol>
   </section>
 }

@@ -10,6 +10,9 @@ pub type Reach = List<Change> where 1 <= it.size <= 2
 // `into` is the number of the next village downstream, or none if the sea comes next.
 pub data Village { name: Text, into: Int?, reach: Reach }
 
+// `part` is 0, or 1 for the stretch below a waterfall.
+pub data Stretch { village: Int, part: Int }
+
 // The phrasebook has the labels that the player chooses from.
 pub type River { pub readonly villages: List<Village>, pub readonly phrasebook: List<Change> }
   claim flows_to_sea(@villages)

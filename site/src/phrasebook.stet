@@ -1,0 +1,76 @@
+// The dialog in which the player picks a label for a stretch.
+import icons { Icon }
+import widgets/dialog { Dialog }
+import ./play
+import ./rules/change { Change }
+import ./rules/river { Stretch }
+import ./rules/wording { background, describe, formula, name_stretch }
+import ./spelling { Echo }
+
+// The stretch that a label is being picked for.
+var labeling: Stretch? = none
+
+// A confirmed label can't be changed, so asking for one only takes the player to its village.
+pub fn open_phrasebook(stretch: Stretch) {
+  play.go_to(stretch.village)
+  if not play.game.surveys[stretch.village].is_confirmed { @labeling = stretch }
+}
+
+pub view Phrasebook() {
+  if @labeling is some(stretch) {
+    <Dialog class="phrasebook" aria-label="Phrasebook" on.close={@labeling = none}>
+      <header>
+        <h2>"What happens from {name_stretch(play.river, stretch)}?"</h2>
+        <button class="icon ghost" aria-label="Close" on.click={@labeling = none}>
+          <Icon name={icons.x}/>
+        </button>
+      </header>
+      <Reminder village={stretch.village}/>
+      <div class="choices">
+        for change in play.river.phrasebook { <Choice stretch={stretch} change={change}/> }
+      </div>
+      <footer>
+        <small>
+          "The vowels are a, e, i, o and u. The river goes by letters, and not by sound."
+        </small>
+        if play.label_of(stretch) is not none {
+          <button on.click={choose(stretch, none)}>"Rub out the label"</button>
+        }
+      </footer>
+    </Dialog>
+  }
+}
+
+fn choose(stretch: Stretch, label: Change?) {
+  play.pencil(stretch, label)
+  @labeling = none
+}
+
+// The dialog covers the notebook, so it repeats what's there.
+view Reminder(village: Int) {
+  <div class="reminder">
+    if play.notes_here.is_empty() {
+      <p class="muted">
+        "You haven't whispered at {play.name_of(village)} yet, so this would be a guess."
+      </p>
+    } else {
+      <p class="muted">"At the mouth, you heard"</p>
+    }
+    for i, note in play.notes_here key i { <Echo said={note.said} heard={note.heard}/> }
+  </div>
+}
+
+view Choice(stretch: Stretch, change: Change) {
+  (example, history) = background(change)
+
+  <button
+    class="plain choice"
+    aria-label={describe(change)}
+    aria-pressed={play.label_of(stretch) == change}
+    on.click={choose(stretch, change)}
+  >
+    <span><b>{formula(change)}</b>" {change.place.wording}"</span>
+    <Echo said={example} heard={change.apply(example)}/>
+    <small>{history}</small>
+  </button>
+}

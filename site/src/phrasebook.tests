@@ -1,0 +1,40 @@
+import test_tabs { css, open_tab }
+import ./player { pencil, tags, whisper }
+
+with test_tabs
+
+test "the phrasebook shows the river's labels, and what was heard from the stretch's village" {
+  tab = open_tab("/")
+  whisper(tab, "Earshot", "hata")
+  whisper(tab, "Chinwag", "aha")
+  tab.click("Earshot to Chinwag: no label")
+  expect tab.is_visible("What happens from Earshot to Chinwag?")
+  expect tab.texts(css(".reminder .echo")) == ["hata → at"]
+  expect tab.texts(css(".choice .echo")) == [
+    "tapak → tabak", "tapak → dapak", "tenolo → tinulu", "amoa → amo", "malt → mal", "hoha → oa",
+  ]
+}
+
+test "a label can be written, changed and rubbed out" {
+  tab = open_tab("/")
+  pencil(tab, "Natterby to Chinwag", "drop h everywhere")
+  expect tags(tab) == ["?", "?", "drop h everywhere"]
+
+  tab.click("Natterby to Chinwag: drop h everywhere")
+  expect tab.texts(css(".choice[aria-pressed=true] b")) == ["drop h"]
+  tab.click("e o → i u everywhere")
+  expect tags(tab) == ["?", "?", "e o → i u everywhere"]
+
+  tab.click("Natterby to Chinwag: e o → i u everywhere")
+  tab.click("Rub out the label")
+  expect tags(tab) == ["?", "?", "?"]
+}
+
+test "closing the phrasebook leaves the label alone" {
+  tab = open_tab("/")
+  pencil(tab, "Chinwag to the sea", "drop h everywhere")
+  tab.click("Chinwag to the sea: drop h everywhere")
+  expect tab.count(css("dialog")) == 1
+  tab.press("escape")
+  expect tab.count(css("dialog")) == 0 and tags(tab) == ["drop h everywhere", "?", "?"]
+}
