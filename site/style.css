@@ -9,6 +9,8 @@
   --outline: light-dark(#4a4538, #0d1317);
   --edge: light-dark(#4a4538, #7f8d99);
   --chosen: light-dark(#a8412b, #f3bd55);
+  --sure: light-dark(#2f6b45, #7fd0a0);
+  --wrong: light-dark(#b3261e, #ff9a8f);
   --changed: light-dark(#a8412b, #ffcf7a);
   --changed-wash: light-dark(#ffe3b0, #55401c);
   --sand: light-dark(#f3e3b3, #3c4540);

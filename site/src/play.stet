@@ -38,6 +38,15 @@ pub fn name_of(number: Int) -> Text { @river.villages[number].name }
 
 pub fn go_to(number: Int) { @village = number }
 
+// Goes to a village, ready to type. A touch screen's keyboard would hide the map, so it isn't
+// raised.
+pub fn walk_to(number: Int) {
+  @village = number
+  if not Window.matches_media("(pointer: coarse)") { Window.focus("word") }
+}
+
+pub fn check() { make(:check(@village)) }
+
 pub fn whisper(said: Word) {
   make(:whisper(@village, said))
   if not Window.matches_media("(prefers-reduced-motion: reduce)") {

@@ -23,3 +23,8 @@ pub fn pencil(tab: BrowserTab, stretch: Str, label: Str) {
 }
 
 pub fn tags(tab: BrowserTab) -> List<Text> { tab.texts(css(".tag")) }
+
+pub fn confirm(tab: BrowserTab, stretch: Str, label: Str) {
+  pencil(tab, stretch, label)
+  tab.click("Check this label")
+}

@@ -29,3 +29,6 @@ button:hover { scale: 1.06 }
 .tag b { font-family: var(--font-heading) }
 .tag small { font-size: 0.8em; color: inherit }
 .tag.blank { place-content: center; width: 2em; height: 2em; padding: 0; border-radius: 50%; font-size: 1.15em }
+.tag.confirmed { border: 1.5px solid var(--paper); background: light-dark(#2f6b45, #27573c); color: #fff }
+.tag.rejected { border-color: var(--wrong); color: var(--wrong) }
+.tag.rejected b { text-decoration: line-through }

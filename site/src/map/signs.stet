@@ -18,10 +18,7 @@ pub view VillageSign(village: Int, at: Point) {
     <button
       class="plain sign"
       aria-pressed={play.village == village}
-      on.click={
-        play.go_to(village)
-        if Window.matches_media("(pointer: fine)") { Window.focus("word") }
-      }
+      on.click={play.walk_to(village)}
     >
       {play.name_of(village)}
     </button>
@@ -31,12 +28,20 @@ pub view VillageSign(village: Int, at: Point) {
 pub view StretchTag(stretch: Stretch, at: Point) {
   live label = play.label_of(stretch)
   live reading = @label.map(change => describe(change)) else "no label"
+  live standing = play.game.standing(stretch.village)
+  live verdict = match @standing {
+    :confirmed => ", confirmed"
+    :rejected(_) => ", rejected"
+    else => ""
+  }
 
   <Pin at={at}>
     <button
       class="plain tag"
       class.blank={@label is none}
-      aria-label="{name_stretch(play.river, stretch)}: {@reading}"
+      class.confirmed={@standing is :confirmed}
+      class.rejected={@standing is :rejected(_)}
+      aria-label="{name_stretch(play.river, stretch)}: {@reading}{@verdict}"
       on.click={open_phrasebook(stretch)}
     >
       if @label is some(change) {

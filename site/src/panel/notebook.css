@@ -14,3 +14,9 @@ li {
 }
 
 .words { font-size: 1.2rem; overflow-wrap: anywhere }
+
+.remark { display: flex; align-items: baseline; gap: 0.3em; font-size: 0.8rem }
+.remark :global(svg) { align-self: center }
+.remark :global(.spelling) { font-size: 1rem }
+.fits { color: var(--sure) }
+.clashes { color: var(--wrong) }

@@ -1,7 +1,8 @@
 // The words that have gone to the sea from the village where the player is standing.
+import icons { Icon }
 import ../play
 import ../rules/game { Note }
-import ../spelling { Echo }
+import ../spelling { Echo, Spelling }
 
 pub view Notebook() {
   <section aria-labelledby="notebook">
@@ -16,5 +17,21 @@ pub view Notebook() {
 }
 
 view Entry(note: Note) {
-  <li><span class="words"><Echo said={note.said} heard={note.heard}/></span></li>
+  <li>
+    <span class="words"><Echo said={note.said} heard={note.heard}/></span>
+    if not play.game.surveys[note.village].is_confirmed { <Comparison note={note}/> }
+  </li>
+}
+
+// Says whether the labels that have been penciled in would explain a note.
+view Comparison(note: Note) {
+  predicted = play.game.predict(note.village, note.said) else return
+
+  if predicted == note.heard {
+    <small class="remark fits"><Icon name={icons.check}/>"fits your map"</small>
+  } else {
+    <small class="remark clashes">
+      <Icon name={icons.x}/>"your map says "<Spelling word={predicted} other={predicted}/>
+    </small>
+  }
 }

@@ -1,6 +1,8 @@
 // The column beside the map.
 import ../play
 import ./notebook { Notebook }
+import ./survey { Survey }
+import ./suspects { Suspects }
 import ./whisper_form { WhisperForm }
 
 pub view Panel() {
@@ -10,6 +12,8 @@ pub view Panel() {
       <p>{play.plan.lesson}</p>
     </hgroup>
     <WhisperForm/>
+    <Survey/>
     <Notebook/>
+    <Suspects/>
   </div>
 }
