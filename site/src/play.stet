@@ -45,7 +45,13 @@ pub fn walk_to(number: Int) {
   if not Window.matches_media("(pointer: coarse)") { Window.focus("word") }
 }
 
-pub fn check() { make(:check(@village)) }
+// Confirming the last label takes the player to the first message.
+pub fn check() {
+  make(:check(@village))
+  if @game.is_charted() and @game.next_request() is some(first) { walk_to(first.village) }
+}
+
+pub fn ask_for_hint() { make(:hint(@village)) }
 
 pub fn whisper(said: Word) {
   make(:whisper(@village, said))

@@ -28,3 +28,9 @@ pub fn confirm(tab: BrowserTab, stretch: Str, label: Str) {
   pencil(tab, stretch, label)
   tab.click("Check this label")
 }
+
+pub fn label_the_prattle(tab: BrowserTab) {
+  confirm(tab, "Chinwag to the sea", "drop h everywhere")
+  confirm(tab, "Earshot to Chinwag", "drop vowel at the end")
+  confirm(tab, "Natterby to Chinwag", "p t k → b d g between vowels")
+}

@@ -2,6 +2,7 @@
 import ../play
 import ./chart { height, width }
 import ./scenery { Land }
+import ./ship { Banner, Ship }
 import ./signs { StretchTag, VillageSign }
 import ../rules/river { Stretch }
 import ./voyage { Drifter, Mouth }
@@ -13,6 +14,7 @@ pub view RiverMap() {
       <svg viewBox="0 0 {width} {height}" aria-hidden="true">
         <Land chart={play.layout}/>
         <Water chart={play.layout} route={play.river.route(play.village)}/>
+        <Ship/>
       </svg>
       for village, town in play.layout.towns key village {
         <VillageSign village={village} at={town.square}/>
@@ -20,6 +22,7 @@ pub view RiverMap() {
           <StretchTag stretch={Stretch { village, part }} at={stream.point_at(0.5)}/>
         }
       }
+      if play.game.is_charted() { <Banner/> }
       <Mouth/>
       if play.voyage is some(voyage) { <Drifter voyage={voyage}/> }
     </div>

@@ -36,7 +36,7 @@ pub view Survey() {
 // The button goes once it's pressed, so the focus moves to what takes its place.
 fn check() {
   play.check()
-  Window.focus("verdict")
+  if not play.game.is_charted() { Window.focus("verdict") }
 }
 
 view Slot(stretch: Stretch, is_confirmed: Bool) {

@@ -1,7 +1,7 @@
 // What a player has found out about one river, and the moves that find out more.
 import ./change { Change }
 import ./course { carry }
-import ./puzzle { Puzzle, Request }
+import ./puzzle { Clue, Puzzle, Request }
 import ./river { Evidence, River, is_on_offer }
 import ./word { Word }
 
@@ -20,6 +20,8 @@ pub type Game {
   pub readonly surveys: List<Survey>,
   pub readonly notes: List<Note> = [],
   pub readonly rejections: List<Rejection> = [],
+  // The village of each hint that was given.
+  pub readonly hints: List<Int> = [],
 }
   claim @surveys.size == @puzzle.river.villages.size
   claim every village, survey in @surveys { is_sound(survey, @puzzle.river, village) }
@@ -72,8 +74,21 @@ pub fn Note.delivers(self, request: Request) -> Bool {
   @purpose == :message and @village == request.village and @heard == request.message
 }
 
+pub fn Game.next_request(self) -> Request? {
+  @puzzle.requests.first_where(request => not @is_delivered(request))
+}
+
 pub fn Game.is_won(self) -> Bool {
-  @is_charted() and @puzzle.requests.all(request => @is_delivered(request))
+  // To win, a player has to have whispered something that the river really turns into each message.
+  claim if result {
+    every request in @puzzle.requests {
+      any note in @notes {
+        @puzzle.river.echo(request.village, note.said) == request.message.bytes
+      }
+    }
+  }
+
+  @is_charted() and @next_request() is none
 }
 
 pub fn Game.whisper(edit self, village: Int, said: Word) {
@@ -161,4 +176,22 @@ pub fn Game.predict(self, village: Int, said: Str) -> Text? {
   var course = List<Change>()
   for passed in @puzzle.river.route(village) { course += try @surveys[passed].filled_labels() }
   carry(course, said)
+}
+
+pub fn Game.clues_given(self, request: Request) -> List<Clue> {
+  var clues = @puzzle.clues(request)
+  clues.truncate(@hints.count(village => village == request.village))
+  clues
+}
+
+pub fn Game.has_another_clue(self, request: Request) -> Bool {
+  @is_charted()
+    and not @is_delivered(request)
+    and @clues_given(request).size < @puzzle.clues(request).size
+}
+
+pub fn Game.take_hint(edit self, village: Int) {
+  if @puzzle.requests.any(request => request.village == village and @has_another_clue(request)) {
+    @hints.push(village)
+  }
 }

@@ -75,3 +75,16 @@ test "any word that arrives as the message will do" {
   game.whisper(2, "hfah")
   expect game.is_won()
 }
+
+test "hints are given one at a time, and only while they can help" {
+  var early = Game(two_messages())
+  early.take_hint(1)
+  expect early.hints.is_empty()
+
+  var game = charted_game()
+  game.whisper(2, "pak")
+  for village in [0, 2, 1] { game.take_hint(village) }
+  expect game.clues_given(game.puzzle.requests[0]) == [:nudge(:hushing)]
+  for _ in 0..9 { game.take_hint(1) }
+  expect game.hints == [1, 1, 1, 1]
+}

@@ -9,6 +9,7 @@ pub type Move =
   | whisper(village: Int, said: Word)
   | pencil(village: Int, part: Int, label: Change?)
   | check(village: Int)
+  | hint(village: Int)
 
 // A move at a village that the river doesn't have is passed over.
 pub fn replay(puzzle: Puzzle, moves: [Move]) -> Game {
@@ -18,6 +19,7 @@ pub fn replay(puzzle: Puzzle, moves: [Move]) -> Game {
       :whisper(village, said) if game.puzzle.river.has(village) => game.whisper(village, said)
       :check(village) if game.puzzle.river.has(village) => game.check(village)
       :pencil(village, part, label) => game.pencil(village, part, label)
+      :hint(village) => game.take_hint(village)
       else => continue
     }
   }

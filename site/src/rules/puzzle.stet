@@ -1,4 +1,5 @@
 // A river, with the messages that have to be sent down it.
+import ./change { Change }
 import ./course { stages }
 import ./river { River }
 import ./word { Word }
@@ -23,17 +24,19 @@ pub fn Puzzle.request(edit self, village: Int, source: Word) {
   @requests.push(Request { village, source, message: @river.hear(village, source) })
 }
 
-// A spelling that would get a message through, if it had it on entering the stretch that comes
-// after `stretches_passed` others.
-pub data Clue { stretches_passed: Int, spelling: Text }
+// A nudge names a change that can help. A spelling is one that would get the message through, if it
+// had it on reaching that change.
+pub type Clue = nudge(Change) | spelling(Change, Text)
 
-// Works back from the sea, one change at a time. The last clue is a word to whisper.
+// Works back from the sea, one change at a time. The last clue spells a word to whisper.
 pub fn Puzzle.clues(self, request: Request) -> List<Clue> {
-  spellings = stages(@river.course(request.village), request.source)
+  changes = @river.course(request.village)
+  spellings = stages(changes, request.source)
   var clues = List<Clue>()
-  for passed in reverse 0..spellings.size - 1 {
+  for passed, change in reverse changes {
     if spellings[passed] != spellings[passed + 1] {
-      clues.push(Clue { stretches_passed: passed, spelling: spellings[passed] })
+      clues.push(:nudge(change))
+      clues.push(:spelling(change, spellings[passed]))
     }
   }
 

@@ -13,7 +13,7 @@ expect two_messages().requests.map(request => request.message) == ["mat", "fa"]
 test "clues lead back from the sea, and skip a stretch that changes nothing" {
   puzzle = two_messages()
   expect puzzle.clues(puzzle.requests[0]) == [
-    Clue { stretches_passed: 2, spelling: "math" },
-    Clue { stretches_passed: 1, spelling: "matha" },
+    :nudge(:hushing), :spelling(:hushing, "math"),
+    :nudge(:clipping), :spelling(:clipping, "matha"),
   ]
 }

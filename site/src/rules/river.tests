@@ -16,6 +16,7 @@ test "a word meets only the stretches below its village, in order" {
 }
 
 expect fork().route(2) == [2, 0]
+
 expect fork().feeders(0) == [1, 2]
 expect fork().feeders(1) == []
 expect fork().springs() == [1, 2]

@@ -1,0 +1,74 @@
+// The messages that have to reach the sea, once the whole river is labeled.
+import icons { Icon }
+import ../play
+import ../rules/puzzle { Request }
+import ../rules/wording { describe }
+import ../spelling { Spelling }
+
+pub view Errand() {
+  live requests = play.game.puzzle.requests
+
+  <section class="errand" aria-labelledby="errand">
+    <h3 id="errand">"Get these to the sea intact"</h3>
+    <div class="requests">
+      for request in @requests key request.village { <RequestButton request={request}/> }
+    </div>
+    <div class="advice" role="status">
+      match @requests.first_where(request => request.village == play.village) {
+        none => <p class="muted">"No message is wanted from {play.name_of(play.village)}."</p>
+        some(request) if play.game.is_delivered(request) => <Delivered/>
+        some(request) => <Wanted request={request}/>
+      }
+    </div>
+  </section>
+}
+
+view RequestButton(request: Request) {
+  live is_delivered = play.game.is_delivered(request)
+
+  <button
+    class="plain request"
+    class.delivered={@is_delivered}
+    aria-pressed={play.village == request.village}
+    on.click={play.walk_to(request.village)}
+  >
+    <b>{request.message}</b>
+    <small>
+      if @is_delivered { " delivered" } else { " from {play.name_of(request.village)}" }
+    </small>
+  </button>
+}
+
+view Delivered() {
+  <div class="line">
+    <p><strong class="success">"It arrived intact."</strong></p>
+    if play.game.next_request() is some(next) {
+      <button on.click={play.walk_to(next.village)}>
+        "On to {play.name_of(next.village)}"<Icon name={icons.arrow_right}/>
+      </button>
+    }
+  </div>
+}
+
+view Wanted(request: Request) {
+  <div class="line">
+    <p>"What could you whisper here, so that the mouth says "<b>{request.message}</b>"?"</p>
+    <button
+      class="small"
+      disabled={not play.game.has_another_clue(request)}
+      on.click={play.ask_for_hint()}
+    >
+      <Icon name={icons.lightbulb}/>"Hint"
+    </button>
+  </div>
+  for i, clue in play.game.clues_given(request) key i {
+    <p class="clue">
+      match clue {
+        :nudge(change) => "Put “{describe(change)}” to work for you."
+        :spelling(_, spelling) => {
+          "Your word could reach that stretch as "<Spelling word={spelling} other={spelling}/>"."
+        }
+      }
+    </p>
+  }
+}

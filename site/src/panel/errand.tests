@@ -1,0 +1,59 @@
+import test_tabs { BrowserTab, css, open_tab, wait }
+import ../player { label_the_prattle, start_whisper, whisper }
+
+with test_tabs
+
+fn labeled_tab() -> BrowserTab {
+  tab = open_tab("/")
+  label_the_prattle(tab)
+  tab
+}
+
+fn requests(tab: BrowserTab) -> List<Text> { tab.texts(css(".request")) }
+
+test "the messages are asked for once the river is labeled, and an earlier whisper isn't one" {
+  tab = open_tab("/")
+  whisper(tab, "Earshot", "morea")
+  expect requests(tab).is_empty() and tab.count(css(".journey")) == 0
+  label_the_prattle(tab)
+  expect requests(tab) == ["more from Earshot", "water from Natterby"]
+  expect tab.is_visible("Heard from Earshot") and tab.is_focused("Word")
+}
+
+test "a garbled message is followed down the river, to show where it went wrong" {
+  tab = labeled_tab()
+  whisper(tab, "Natterby", "hwater")
+  expect tab.texts(css(".journey li"))
+    == ["You whispered hwater", "p t k → b d g between vowels hwader", "drop h everywhere wader"]
+  expect requests(tab) == ["more from Earshot", "water from Natterby"]
+}
+
+test "a message is delivered when it arrives, and the ship flies it" {
+  tab = labeled_tab()
+  start_whisper(tab, "Natterby", "wahter")
+  expect tab.texts(css(".banner > *")) == ["…", "…"]
+  wait(2s)
+  expect tab.texts(css(".banner > *")) == ["…", "water"]
+  expect requests(tab) == ["more from Earshot", "water delivered"]
+  tab.click("On to Earshot")
+  expect tab.is_visible("What could you whisper here, so that the mouth says more?")
+}
+
+test "a message from the wrong village doesn't count" {
+  tab = labeled_tab()
+  whisper(tab, "Chinwag", "water")
+  expect tab.is_visible("No message is wanted from Chinwag.")
+  expect requests(tab) == ["more from Earshot", "water from Natterby"]
+}
+
+test "hints work back from the sea to a word that can be whispered" {
+  tab = labeled_tab()
+  tab.click("water from Natterby")
+  tab.click("Hint")
+  expect tab.texts(css(".clue")) == ["Put “drop h everywhere” to work for you."]
+  tab.click("Hint")
+  expect tab.texts(css(".clue"))[1] == "Your word could reach that stretch as wather."
+  expect tab.is_disabled("Hint")
+  whisper(tab, "Natterby", "wather")
+  expect tab.is_visible("It arrived intact.")
+}
