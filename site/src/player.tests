@@ -34,3 +34,9 @@ pub fn label_the_prattle(tab: BrowserTab) {
   confirm(tab, "Earshot to Chinwag", "drop vowel at the end")
   confirm(tab, "Natterby to Chinwag", "p t k → b d g between vowels")
 }
+
+pub fn win_the_prattle(tab: BrowserTab) {
+  label_the_prattle(tab)
+  whisper(tab, "Earshot", "moreo")
+  whisper(tab, "Natterby", "wather")
+}

@@ -8,7 +8,7 @@
 }
 
 h2 { margin: 0; font-size: 1.6rem }
-hgroup p { margin: 0.25rem 0 0; color: var(--muted-foreground) }
+.title p { margin: 0.25rem 0 0.5rem; color: var(--muted-foreground) }
 
 .panel :global(h3) {
   margin: 0 0 0.4rem;

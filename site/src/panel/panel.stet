@@ -3,23 +3,32 @@ import ../play
 import ./errand { Errand }
 import ./journey { Journey }
 import ./notebook { Notebook }
+import ./stars { Finale, Stars }
 import ./survey { Survey }
 import ./suspects { Suspects }
 import ./whisper_form { WhisperForm }
 
-const errand_lesson = "Every stretch is labeled, and a ship is waiting for news. The river will garble whatever you send, so garble it first, in just the right way."
+const errand_lesson = "Every stretch is labeled, and a ship is waiting for news. The river will garble whatever you send, so garble it first."
+const parting_words = "Stay and whisper for as long as you like. It won't cost you a star."
+
+live lesson: Text = if play.game.is_won() {
+  parting_words
+} else if play.game.is_charted() {
+  errand_lesson
+} else {
+  play.plan.lesson
+}
 
 pub view Panel() {
   <div class="panel">
-    <hgroup>
+    <div class="title">
       <h2>{play.plan.title}</h2>
-      <p>
-        if play.game.is_charted() { {errand_lesson} } else { {play.plan.lesson} }
-      </p>
-    </hgroup>
+      <p>{@lesson}</p>
+      <Stars/>
+    </div>
     <WhisperForm/>
     if play.game.is_charted() {
-      <Errand/>
+      if play.game.is_won() { <Finale/> } else { <Errand/> }
       <Journey/>
       <Notebook/>
     } else {
