@@ -1,16 +1,19 @@
+import widgets/dialog { ConfirmDialog }
 import widgets/tooltips { Tooltips }
 import ./map/river_map { RiverMap }
 import ./panel/panel { Panel }
 import ./phrasebook { Phrasebook }
+import ./top_bar { TopBar }
 
 view Page() {
   <div class="app">
-    <header><h1>"The Gossiping River"</h1></header>
+    <TopBar/>
     <main>
       <RiverMap/>
       <Panel/>
     </main>
     <Phrasebook/>
+    <ConfirmDialog/>
     <Tooltips/>
   </div>
 }

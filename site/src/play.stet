@@ -1,4 +1,6 @@
 // The state of the game that's being played.
+import storage
+import ./rules/logbook { Logbook }
 import ./map/chart { Chart }
 import ./rules/atlas { Level }
 import ./rules/change { Change }
@@ -11,13 +13,17 @@ live puzzle = @plan.puzzle()
 pub live river = @puzzle.river
 pub live layout = Chart(@river, 1)
 
-var history: List<Move> = []
+pub live river_name: Text = Level.prattle.name
 
-// A whisper is recorded at once, but the game leaves it out until it has floated down to the sea.
-pub live game = replay(@puzzle, @history[..@history.size - @moves_afloat])
-live moves_afloat = if @voyage is none { 0 } else { 1 }
+live logbook = storage.slot("logbook", Logbook {}, on.outside_change: land())
+live history = @logbook.value.moves_on(@river_name)
+pub live has_begun = not @history.is_empty()
 
-pub data Voyage { village: Int, said: Word }
+// A whisper is saved at once, but the game leaves it out until it has floated down to the sea.
+pub live game = replay(@puzzle, @history[..@moves_landed])
+live moves_landed = min(@voyage?.earlier_moves else @history.size, @history.size)
+
+pub data Voyage { village: Int, said: Word, earlier_moves: Size }
 pub var voyage: Voyage? = none
 
 // How many stretches the voyage has covered.
@@ -54,16 +60,24 @@ pub fn check() {
 pub fn ask_for_hint() { make(:hint(@village)) }
 
 pub fn whisper(said: Word) {
+  earlier_moves = @history.size
   make(:whisper(@village, said))
   if not Window.matches_media("(prefers-reduced-motion: reduce)") {
-    float(Voyage { village: @village, said })
+    float(Voyage { village: @village, said, earlier_moves })
   }
 }
 
 // A new move doesn't wait for a word that's still afloat, which arrives at once.
 fn make(move: Move) {
   land()
-  @history.push(move)
+  (name, played) = (@river_name, @puzzle)
+  @logbook.change(it => it.record(name, played, move))
+}
+
+pub fn start_over(name: Str) {
+  land()
+  @logbook.change(it => it.start_over(name))
+  @village = 0
 }
 
 fn land() {

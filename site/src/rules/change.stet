@@ -1,4 +1,5 @@
 // The ways in which a stretch of river can mispronounce a word.
+import json { Json }
 
 pub const vowels = "aeiou"
 pub const consonants = "bcdfghjklmnpqrstvwxyz"
@@ -61,6 +62,8 @@ pub table Change | sounds: Str | effect: Effect  | place: Place {
   padding        | consonants  | :follows('u')   | :before_consonant
   singing        | consonants  | :follows('a')   | :at_end
 }
+
+pub Change is Json
 
 // What one of the change's sounds turns into, when it's in the right place.
 pub fn Change.outcome(self, sound: u8) -> List<u8> {

@@ -1,5 +1,6 @@
 // The page keeps only the moves that were made, and works the game out from them. So whatever the
 // list holds, the game keeps its rules.
+import json { Json }
 import ./change { Change }
 import ./game { Game }
 import ./puzzle { Puzzle }
@@ -10,6 +11,8 @@ pub type Move =
   | pencil(village: Int, part: Int, label: Change?)
   | check(village: Int)
   | hint(village: Int)
+
+pub Move is Json
 
 // A move at a village that the river doesn't have is passed over.
 pub fn replay(puzzle: Puzzle, moves: [Move]) -> Game {

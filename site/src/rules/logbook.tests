@@ -1,0 +1,32 @@
+import ./puzzle { two_messages }
+
+const winning_moves: List<Move> = [
+  :pencil(0, 0, :hushing), :check(0), :pencil(1, 0, :softening), :pencil(1, 1, :clipping),
+  :check(1), :pencil(2, 0, :puffing), :check(2), :whisper(1, "matha"), :whisper(2, "pak"),
+]
+
+fn Logbook.play(edit self, moves: [Move]) {
+  for move in moves { @record("fork", two_messages(), move) }
+}
+
+test "a river keeps the stars of its best game" {
+  blunder: List<Move> = [:pencil(0, 0, :clipping), :check(0)]
+  var logbook = Logbook {}
+  logbook.play(blunder)
+  expect logbook.best_stars.is_empty()
+  logbook.play(winning_moves)
+  expect logbook.best_stars.get("fork") == 2
+
+  for moves in [winning_moves, blunder + winning_moves] {
+    logbook.start_over("fork")
+    expect logbook.moves_on("fork").is_empty()
+    logbook.play(moves)
+    expect logbook.best_stars.get("fork") == 3
+  }
+}
+
+test "a logbook reads back as it was written" {
+  var logbook = Logbook {}
+  logbook.play(winning_moves + [:pencil(0, 0, none), :hint(1)])
+  expect json.decode<Logbook>(json.encode(logbook)) == logbook
+}

@@ -1,0 +1,58 @@
+import test_tabs { css, open_tab, wait }
+import ./player { confirm, notes, pencil, start_whisper, tags, whisper }
+
+with test_tabs
+
+test "notes and labels outlast a reload, even a word that was still afloat" {
+  tab = open_tab("/")
+  pencil(tab, "Earshot to Chinwag", "drop h everywhere")
+  whisper(tab, "Chinwag", "aha")
+  start_whisper(tab, "Chinwag", "oho")
+  tab.reload()
+  expect notes(tab) == ["oho → oo", "aha → aa"] and tags(tab) == ["?", "drop h everywhere", "?"]
+}
+
+test "two tabs that play at once share one game, and neither loses a move" {
+  (one, other) = (open_tab("/"), open_tab("/"))
+  start_whisper(one, "Chinwag", "aha")
+  start_whisper(other, "Chinwag", "oho")
+  wait(2s)
+  expect notes(one) == ["oho → oo", "aha → aa"] and notes(other) == notes(one)
+
+  one.click("Choose a label")
+  confirm(other, "Chinwag to the sea", "drop h everywhere")
+  one.click("drop vowel at the end")
+  expect one.texts(css(".tag.confirmed")) == ["drop h everywhere"]
+}
+
+test "starting over asks first, and then wipes the river, with any word that's afloat" {
+  tab = open_tab("/")
+  expect tab.is_disabled("Start over")
+  confirm(tab, "Chinwag to the sea", "drop h everywhere")
+  tab.click("Start over")
+  tab.press("escape")
+  expect tags(tab) == ["drop h everywhere", "?", "?"]
+
+  start_whisper(tab, "Natterby", "hata")
+  tab.click("Start over")
+  tab.click("Wipe my notes")
+  wait(2s)
+  expect tags(tab) == ["?", "?", "?"] and tab.is_visible("Heard from Chinwag")
+  expect tab.texts(css(".mouth")) == ["The mouth is listening"]
+}
+
+test "the river can be played when nothing can be saved" {
+  tab = open_tab("/")
+  tab.set_storage_full(true)
+  whisper(tab, "Chinwag", "aha")
+  whisper(tab, "Chinwag", "oho")
+  expect notes(tab) == ["oho → oo", "aha → aa"]
+}
+
+test "a logbook that can't be read is treated as empty" {
+  tab = open_tab("/")
+  tab.store(:local, "logbook", "\{\"moves\": 7}")
+  tab.reload()
+  whisper(tab, "Chinwag", "aha")
+  expect notes(tab) == ["aha → aa"]
+}
