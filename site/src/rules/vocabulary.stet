@@ -16,3 +16,10 @@ pub const messages: List<Text> = [
   "tea", "thanks", "thunder", "tide", "today", "tonight", "tulip", "turtle", "visit", "wait",
   "water", "wave", "welcome", "west", "whale", "wind", "winter", "wish", "wonder",
 ]
+
+pub const village_names: List<Text> = [
+  "Backchat", "Banter", "Blarney", "Bygones", "Chortle", "Cobblers", "Dither", "Drivel", "Flannel",
+  "Gasbag", "Guffham", "Hogwash", "Idle Talk", "Jabberton", "Keyhole", "Long Story", "Mumbleby",
+  "Parley", "Piffle", "Quibble", "Rigmarole", "Say-So", "Tall Tale", "Tidbit", "Twaddle", "Waffle",
+  "Whisperby", "Word End", "Yammer",
+]
