@@ -3,12 +3,13 @@ import widgets/tooltips { Tooltips }
 import ./map/river_map { RiverMap }
 import ./panel/panel { Panel }
 import ./phrasebook { Phrasebook }
+import ./play
 import ./top_bar { TopBar }
 
 view Page() {
   <div class="app">
     <TopBar/>
-    <main>
+    <main key={play.river_name}>
       <RiverMap/>
       <Panel/>
     </main>

@@ -7,21 +7,12 @@ import ./rules/river { Stretch }
 import ./rules/wording { background, describe, formula, name_stretch }
 import ./spelling { Echo }
 
-// The stretch that a label is being picked for.
-var labeling: Stretch? = none
-
-// A confirmed label can't be changed, so asking for one only takes the player to its village.
-pub fn open_phrasebook(stretch: Stretch) {
-  play.go_to(stretch.village)
-  if not play.game.surveys[stretch.village].is_confirmed { @labeling = stretch }
-}
-
 pub view Phrasebook() {
-  if @labeling is some(stretch) {
-    <Dialog class="phrasebook" aria-label="Phrasebook" on.close={@labeling = none}>
+  if play.labeling is some(stretch) {
+    <Dialog class="phrasebook" aria-label="Phrasebook" on.close={play.close_phrasebook()}>
       <header>
         <h2>"What happens from {name_stretch(play.river, stretch)}?"</h2>
-        <button class="icon ghost" aria-label="Close" on.click={@labeling = none}>
+        <button class="icon ghost" aria-label="Close" on.click={play.close_phrasebook()}>
           <Icon name={icons.x}/>
         </button>
       </header>
@@ -34,16 +25,11 @@ pub view Phrasebook() {
           "The vowels are a, e, i, o and u. The river goes by letters, and not by sound."
         </small>
         if play.label_of(stretch) is not none {
-          <button on.click={choose(stretch, none)}>"Rub out the label"</button>
+          <button on.click={play.pencil(stretch, none)}>"Rub out the label"</button>
         }
       </footer>
     </Dialog>
   }
-}
-
-fn choose(stretch: Stretch, label: Change?) {
-  play.pencil(stretch, label)
-  @labeling = none
 }
 
 // The dialog covers the notebook, so it repeats what's there.
@@ -67,7 +53,7 @@ view Choice(stretch: Stretch, change: Change) {
     class="plain choice"
     aria-label={describe(change)}
     aria-pressed={play.label_of(stretch) == change}
-    on.click={choose(stretch, change)}
+    on.click={play.pencil(stretch, change)}
   >
     <span><b>{formula(change)}</b>" {change.place.wording}"</span>
     <Echo said={example} heard={change.apply(example)}/>

@@ -1,27 +1,39 @@
 // The state of the game that's being played.
+import locale
+import router
 import storage
-import ./rules/logbook { Logbook }
+import time { Date }
 import ./map/chart { Chart }
-import ./rules/atlas { Level }
 import ./rules/change { Change }
-import ./rules/river { Stretch }
+import ./rules/logbook { Logbook }
 import ./rules/moves { Move, replay }
+import ./rules/river { Stretch }
+import ./rules/river_id { RiverId, suggest }
 import ./rules/word { Word }
 
-pub live plan = Level.prattle.plan()
+live saved = storage.slot("logbook", Logbook {}, on.outside_change: land())
+pub live logbook = @saved.value
+
+pub var id: RiverId = addressed_river()
+pub live river_name = @id.name()
+pub live plan = @id.plan()
 live puzzle = @plan.puzzle()
 pub live river = @puzzle.river
-pub live layout = Chart(@river, 1)
+pub live layout = Chart(@river, @id.seed())
 
-pub live river_name: Text = Level.prattle.name
-
-live logbook = storage.slot("logbook", Logbook {}, on.outside_change: land())
-live history = @logbook.value.moves_on(@river_name)
+live history = @logbook.moves_on(@river_name)
 pub live has_begun = not @history.is_empty()
 
 // A whisper is saved at once, but the game leaves it out until it has floated down to the sea.
 pub live game = replay(@puzzle, @history[..@moves_landed])
 live moves_landed = min(@voyage?.earlier_moves else @history.size, @history.size)
+
+// The village where the player is standing.
+pub var village = 0
+pub live notes_here = @game.notes.filter(note => note.village == @village)
+
+// The stretch that the phrasebook is open for.
+pub var labeling: Stretch? = none
 
 pub data Voyage { village: Int, said: Word, earlier_moves: Size }
 pub var voyage: Voyage? = none
@@ -29,18 +41,29 @@ pub var voyage: Voyage? = none
 // How many stretches the voyage has covered.
 pub var drifted = 0.0
 
-// The village where the player is standing.
-pub var village = 0
+pub fn today() -> Date {
+  locale.local_date(Clock.now()) else panic("the clock is beyond the calendar")
+}
 
-pub live notes_here = @game.notes.filter(note => note.village == @village)
+fn addressed_river() -> RiverId {
+  RiverId.from_name(router.query("river") else "") else suggest(@logbook, today())
+}
 
-pub fn label_of(stretch: Stretch) -> Change? { @game.surveys[stretch.village].labels[stretch.part] }
+// Everything that refers to the old river is dropped in the same step in which the new one opens.
+// The address is then made to name the river, so that it can be reloaded or shared.
+task follow_address {
+  restart on router.url
 
-pub fn pencil(stretch: Stretch, label: Change?) {
-  make(:pencil(stretch.village, stretch.part, label))
+  land()
+  @labeling = none
+  @id = addressed_river()
+  @village = @game.next_village() else 0
+  if router.query("river") != @river_name { router.replace("?river={@river_name}") }
 }
 
 pub fn name_of(number: Int) -> Text { @river.villages[number].name }
+
+pub fn label_of(stretch: Stretch) -> Change? { @game.surveys[stretch.village].labels[stretch.part] }
 
 pub fn go_to(number: Int) { @village = number }
 
@@ -51,10 +74,23 @@ pub fn walk_to(number: Int) {
   if not Window.matches_media("(pointer: coarse)") { Window.focus("word") }
 }
 
+// A confirmed label can't be changed, so asking for one only takes the player to its village.
+pub fn open_phrasebook(stretch: Stretch) {
+  @village = stretch.village
+  if not @game.surveys[stretch.village].is_confirmed { @labeling = stretch }
+}
+
+pub fn close_phrasebook() { @labeling = none }
+
+pub fn pencil(stretch: Stretch, label: Change?) {
+  make(:pencil(stretch.village, stretch.part, label))
+  close_phrasebook()
+}
+
 // Confirming the last label takes the player to the first message.
 pub fn check() {
   make(:check(@village))
-  if @game.is_charted() and @game.next_request() is some(first) { walk_to(first.village) }
+  if @game.is_charted() and @game.next_village() is some(next) { walk_to(next) }
 }
 
 pub fn ask_for_hint() { make(:hint(@village)) }
@@ -67,17 +103,17 @@ pub fn whisper(said: Word) {
   }
 }
 
+pub fn start_over(name: Str) {
+  land()
+  @saved.change(it => it.start_over(name))
+  @village = 0
+}
+
 // A new move doesn't wait for a word that's still afloat, which arrives at once.
 fn make(move: Move) {
   land()
   (name, played) = (@river_name, @puzzle)
-  @logbook.change(it => it.record(name, played, move))
-}
-
-pub fn start_over(name: Str) {
-  land()
-  @logbook.change(it => it.start_over(name))
-  @village = 0
+  @saved.change(it => it.record(name, played, move))
 }
 
 fn land() {

@@ -2,6 +2,7 @@
 import icons { Icon }
 import widgets/dialog
 import ./play
+import ./river_list { RiverList }
 
 action start_over() {
   skip if running
@@ -20,8 +21,13 @@ action start_over() {
 }
 
 pub view TopBar() {
+  var is_choosing = false
+
   <header>
     <h1>"The Gossiping River"</h1>
+    <button class="ghost" aria-label="Rivers" on.click={@is_choosing = true}>
+      <Icon name={icons.map}/><span class="wide-only">"Rivers"</span>
+    </button>
     <button
       class="ghost"
       aria-label="Start over"
@@ -31,4 +37,5 @@ pub view TopBar() {
       <Icon name={icons.rotate_ccw}/><span class="wide-only">"Start over"</span>
     </button>
   </header>
+  if @is_choosing { <RiverList on.close={@is_choosing = false}/> }
 }

@@ -1,5 +1,4 @@
 // The things on the map that can be read and pressed.
-import ../phrasebook { open_phrasebook }
 import ../play
 import ../rules/river { Stretch }
 import ../rules/wording { describe, formula, name_stretch }
@@ -42,7 +41,7 @@ pub view StretchTag(stretch: Stretch, at: Point) {
       class.confirmed={@standing is :confirmed}
       class.rejected={@standing is :rejected(_)}
       aria-label="{name_stretch(play.river, stretch)}: {@reading}{@verdict}"
-      on.click={open_phrasebook(stretch)}
+      on.click={play.open_phrasebook(stretch)}
     >
       if @label is some(change) {
         <b>{formula(change)}</b>

@@ -42,9 +42,9 @@ view RequestButton(request: Request) {
 view Delivered() {
   <div class="line">
     <p><strong class="success">"It arrived intact."</strong></p>
-    if play.game.next_request() is some(next) {
-      <button on.click={play.walk_to(next.village)}>
-        "On to {play.name_of(next.village)}"<Icon name={icons.arrow_right}/>
+    if play.game.next_village() is some(next) {
+      <button on.click={play.walk_to(next)}>
+        "On to {play.name_of(next)}"<Icon name={icons.arrow_right}/>
       </button>
     }
   </div>

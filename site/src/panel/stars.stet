@@ -1,6 +1,7 @@
 // The stars that are at stake, and the card that ends a river.
 import icons { Icon }
 import ../play
+import ../river_list { go_to_wild_river }
 import ../rules/score { Star, is_shining, stars_won, whisper_allowance, whispers_used }
 
 fn caption(star: Star) -> Text {
@@ -32,6 +33,15 @@ pub view Finale() {
       <p class="phrase">"“{phrase}”"</p>
     </div>
     <StarRow count={stars}/>
+    if play.id is :mapped(level) and level.next() is some(next) {
+      <a class="button primary" href="?river={next.name}">
+        "On to {next.plan().title}"<Icon name={icons.arrow_right}/>
+      </a>
+    } else {
+      <button class="primary" on.click={go_to_wild_river()}>
+        <Icon name={icons.compass}/>"Find a wild river"
+      </button>
+    }
   </section>
 }
 

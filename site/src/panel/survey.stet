@@ -1,6 +1,5 @@
 // The labels on the water below the chosen village, and what checking them has shown.
 import icons { Icon }
-import ../phrasebook { open_phrasebook }
 import ../play
 import ../rules/river { Evidence, Stretch }
 import ../rules/wording { formula, name_stretch }
@@ -42,7 +41,7 @@ fn check() {
 view Slot(stretch: Stretch, is_confirmed: Bool) {
   <div>
     <h3>{name_stretch(play.river, stretch)}</h3>
-    <button class="plain slot" disabled={is_confirmed} on.click={open_phrasebook(stretch)}>
+    <button class="plain slot" disabled={is_confirmed} on.click={play.open_phrasebook(stretch)}>
       if play.label_of(stretch) is some(change) {
         <span><b>{formula(change)}</b>" {change.place.wording}"</span>
       } else {
@@ -87,7 +86,7 @@ view Rejection(evidence: Evidence, is_pair: Bool) {
 
 view Confirmation() {
   <p><strong class="success">"Confirmed."</strong></p>
-  if play.game.surveys.find_where(survey => not survey.is_confirmed) is some(next) {
+  if play.game.next_village() is some(next) {
     <button on.click={play.walk_to(next)}>
       "On to {play.name_of(next)}"<Icon name={icons.arrow_right}/>
     </button>

@@ -74,8 +74,13 @@ pub fn Note.delivers(self, request: Request) -> Bool {
   @purpose == :message and @village == request.village and @heard == request.message
 }
 
-pub fn Game.next_request(self) -> Request? {
-  @puzzle.requests.first_where(request => not @is_delivered(request))
+// The first village that has labels to confirm, or else a message to send.
+pub fn Game.next_village(self) -> Int? {
+  if not @is_charted() {
+    return @surveys.find_where(survey => not survey.is_confirmed)
+  }
+
+  @puzzle.requests.first_where(request => not @is_delivered(request))?.village
 }
 
 pub fn Game.is_won(self) -> Bool {
@@ -88,7 +93,7 @@ pub fn Game.is_won(self) -> Bool {
     }
   }
 
-  @is_charted() and @next_request() is none
+  @is_charted() and @puzzle.requests.all(request => @is_delivered(request))
 }
 
 pub fn Game.whisper(edit self, village: Int, said: Word) {
