@@ -1,0 +1,43 @@
+// Whole games, played through the page.
+import test_tabs { BrowserTab, css, open_tab }
+import ./player { confirm, pencil, whisper }
+import ./rules/atlas { Level }
+import ./rules/river { River, Stretch }
+import ./rules/river_id { RiverId }
+import ./rules/wording { describe, name_stretch }
+
+with test_tabs
+
+pub fn label_truly(tab: BrowserTab, river: River) {
+  for number, village in river.villages {
+    for part, change in village.reach {
+      pencil(tab, name_stretch(river, Stretch { village: number, part }), describe(change))
+    }
+
+    tab.click(if village.reach.size == 1 { "Check this label" } else { "Check both labels" })
+  }
+}
+
+test "every river of the atlas can be won, and so can a wild one" {
+  set_time_limit(2m)
+  id = each(Level.all.map(level => RiverId.mapped(level)) + [RiverId.wild(20270109)])
+  puzzle = id.plan().puzzle()
+  tab = open_tab("/?river={id.name()}")
+  label_truly(tab, puzzle.river)
+  for request in puzzle.requests {
+    whisper(tab, puzzle.river.villages[request.village].name, request.source)
+  }
+
+  expect tab.attribute(css(".finale .star-row"), "aria-label") == "3 of 3 stars"
+}
+
+test "a waterfall's labels are rejected if they're in the wrong order" {
+  tab = open_tab("/?river=chatter")
+  confirm(tab, "Gabbleton to the sea", "drop consonant before a consonant")
+  pencil(tab, "Loose Lip to the falls", "drop vowel at the end")
+  expect not tab.is_visible("Check both labels")
+  pencil(tab, "Loose Lip falls to Gabbleton", "p t k → b d g between vowels")
+  tab.click("Check both labels")
+  expect tab.texts(css(".rejection dd")) == ["ata", "at", "ad"]
+  expect tab.count(css(".tag.rejected")) == 2
+}
