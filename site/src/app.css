@@ -4,5 +4,5 @@ main { display: grid; grid-template: minmax(0, 1fr) / minmax(0, 1fr) clamp(23rem
 
 @media (max-width: 800px) {
   .app { display: block; height: auto }
-  main { grid-template: min(100vw * 820 / 720, 40rem) auto / minmax(0, 1fr) }
+  main { display: flex; flex-direction: column; gap: 1rem; padding-block: 0.75rem 2rem }
 }

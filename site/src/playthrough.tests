@@ -18,12 +18,14 @@ pub fn label_truly(tab: BrowserTab, river: River) {
   }
 }
 
-test "every river of the atlas can be won, and so can a wild one" {
+test "every river of the atlas can be won on a phone, and so can a wild one" {
   set_time_limit(2m)
   id = each(Level.all.map(level => RiverId.mapped(level)) + [RiverId.wild(20270109)])
   puzzle = id.plan().puzzle()
   tab = open_tab("/?river={id.name()}")
+  tab.resize(390, 800)
   label_truly(tab, puzzle.river)
+  expect not tab.overflows_horizontally(css("html"))
   for request in puzzle.requests {
     whisper(tab, puzzle.river.villages[request.village].name, request.source)
   }

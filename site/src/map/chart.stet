@@ -3,6 +3,7 @@ import math { pi }
 import random { Rng }
 import ../rules/river { River }
 import ./point { Point }
+import ./spacing { Plot, spread }
 
 pub const width = 720.0
 pub const height = 820.0
@@ -11,8 +12,8 @@ pub const mouth = Point { x: 360.0, y: 700.0 }
 const highest_spring = 135.0
 const steps_in_a_stream = 40
 
-// The line that one stretch of water follows, going downstream.
-pub data Stream { points: List<Point> }
+// The line that one stretch of water follows, going downstream, and the place for its label.
+pub data Stream { points: List<Point>, tag: Point }
 
 // The river passes `landing`, and the village's houses and its sign stand at `square`.
 pub data Town { landing: Point, square: Point, streams: List<Stream> }
@@ -23,20 +24,42 @@ pub data Chart { towns: List<Town>, seed: Int }
 pub fn Chart.new(river: River, seed: Int) -> Chart {
   var rng = random.new(seed)
   landings = river.numbers().map(village => place_landing(river, village, edit rng))
-  reaches = river.numbers().map(village => {
-    end = river.villages[village].into.map(next => landings[next]) else mouth
-    streams(landings[village], end, river.villages[village].reach.size, edit rng)
-  })
-
-  water = reaches.flat_map(reach => reach.flat_map(stream => stream.points))
-  towns = river.numbers().map(village => {
+  var towns = river.numbers().map(village => {
     landing = landings[village]
-    is_spring = river.feeders(village).is_empty()
-    square = if is_spring { landing + Point { y: -32.0 } } else { drier_bank(landing, water) }
-    Town { landing, square, streams: reaches[village] }
+    end = river.villages[village].into.map(next => landings[next]) else mouth
+    Town {
+      landing,
+      square: landing + square_offset(landing, is_spring: river.feeders(village).is_empty()),
+      streams: streams(landing, end, river.villages[village].reach.size, edit rng),
+    }
   })
 
+  make_room(edit towns, river)
   Chart { towns, seed }
+}
+
+// The room that each town's sign needs, and then its tags. The sizes are those of a phone, where
+// the text is largest for the map.
+fn plots(towns: [Town], river: River) -> List<Plot> {
+  river.numbers().flat_map(village => {
+    letters = F64(river.villages[village].name.size)
+    sign = Plot { center: towns[village].square, width: 42.0 + 11.0 * letters, height: 44.0 }
+    [sign] + towns[village].streams.map(stream => Plot {
+      center: stream.tag,
+      width: 184.0,
+      height: 60.0,
+    })
+  })
+}
+
+fn make_room(edit towns: List<Town>, river: River) {
+  spaced = spread(plots(towns, river), width)
+  var next = 0
+  for edit town in towns {
+    town.square = spaced[next].center
+    for part in 0..town.streams.size { town.streams[part].tag = spaced[next + 1 + part].center }
+    next += 1 + town.streams.size
+  }
 }
 
 fn place_landing(river: River, village: Int, edit rng: Rng) -> Point {
@@ -54,7 +77,7 @@ fn column(river: River, village: Int) -> F64 {
   feeders = river.feeders(village)
   if not feeders.is_empty() {
     midway = feeders.sum(feeder => column(river, feeder)) / F64(feeders.size)
-    return midway + (mouth.x - midway) * 0.3
+    return midway + (mouth.x - midway) * 0.2
   }
 
   springs = river.springs()
@@ -62,25 +85,22 @@ fn column(river: River, village: Int) -> F64 {
   width * (F64(place) + 0.5) / F64(springs.size)
 }
 
-// Picks the side of the river that has more room for houses.
-fn drier_bank(landing: Point, water: [Point]) -> Point {
-  (left, right) = (landing + Point { x: -92.0, y: 30.0 }, landing + Point { x: 92.0, y: 30.0 })
-  if room_at(left, water) > room_at(right, water) { left } else { right }
-}
-
-fn room_at(square: Point, water: [Point]) -> F64 {
-  roofs = square + Point { y: -20.0 }
-  water.map(point => (point - roofs).length()).min() else width
+// A village stands behind its spring, or else on the bank that's nearer the edge of the map.
+fn square_offset(landing: Point, is_spring: Bool = false) -> Point {
+  if is_spring { return Point { y: -32.0 } }
+  Point { x: if landing.x < mouth.x { -92.0 } else { 92.0 }, y: 38.0 }
 }
 
 fn streams(start: Point, end: Point, count: Size, edit rng: Rng) -> List<Stream> {
   line = meander(start, end, count * steps_in_a_stream, edit rng)
   List.filled_by(count, part => {
-    Stream { points: line[part * steps_in_a_stream..=(part + 1) * steps_in_a_stream] }
+    points = line[part * steps_in_a_stream..=(part + 1) * steps_in_a_stream]
+    Stream { points, tag: points[steps_in_a_stream / 2] }
   })
 }
 
-// The bends die away at each end, so that streams meet cleanly.
+// A stream heads downhill before it turns, which keeps it clear of the one that it will join. Its
+// bends die away at each end, so that they meet cleanly.
 fn meander(start: Point, end: Point, steps: Size, edit rng: Rng) -> List<Point> {
   span = end - start
   bends = max(2.0, (span.length() / 85.0).round())
@@ -89,7 +109,9 @@ fn meander(start: Point, end: Point, steps: Size, edit rng: Rng) -> List<Point> 
   List.filled_by(steps + 1, step => {
     share = F64(step) / F64(steps)
     sway = (share * bends * pi).sin() * (share * pi).sin()
-    start.toward(end, share) + span.across() * (side * swing * sway)
+    start
+      + Point { x: span.x * share * share, y: span.y * share }
+      + span.across() * (side * swing * sway)
   })
 }
 

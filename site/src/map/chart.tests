@@ -1,4 +1,5 @@
 import ../rules/atlas { Level }
+import ../rules/river_id { RiverId }
 
 test "the water runs unbroken from each village to the next, and on to the mouth" {
   river = each(Level.all).plan().puzzle().river
@@ -25,5 +26,18 @@ test "villages stay on the map, and clear of each other" (seed: u16) {
     for other in squares[..i] {
       expect (other.x - square.x).abs() > 130.0 or (other.y - square.y).abs() > 55.0
     }
+  }
+}
+
+test "signs and tags don't overlap, and each tag stays over its own water" (id: RiverId) {
+  river = id.plan().puzzle().river
+  towns = Chart(river, id.seed()).towns
+  spaced = plots(towns, river)
+  for i, plot in spaced {
+    for other in spaced[..i] { expect plot.overlap(other) < 1.0 }
+  }
+
+  for stream in towns.flat_map(town => town.streams) {
+    expect (stream.tag - stream.point_at(0.5)).length() < 55.0
   }
 }

@@ -46,7 +46,7 @@ table clump_size(kind: Kind) -> Int {
 }
 
 fn has_room(chart: Chart, at: Point) -> Bool {
-  at.y < mouth.y - 45.0 and chart.towns.all(town => {
+  125.0 < at.y < mouth.y - 45.0 and chart.towns.all(town => {
     (town.square - at).length() > 78.0
       and town.streams.all(stream => stream.points.all(point => (point - at).length() > 52.0))
   })

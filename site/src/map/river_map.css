@@ -16,3 +16,7 @@
 }
 
 svg { position: absolute; inset: 0; width: 100%; height: 100%; overflow: visible }
+
+@media (max-width: 800px) {
+  .landscape { height: min(100vw * 820 / 720, 40rem) }
+}

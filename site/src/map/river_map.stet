@@ -19,7 +19,7 @@ pub view RiverMap() {
       for village, town in play.layout.towns key village {
         <VillageSign village={village} at={town.square}/>
         for part, stream in town.streams key part {
-          <StretchTag stretch={Stretch { village, part }} at={stream.point_at(0.5)}/>
+          <StretchTag stretch={Stretch { village, part }} stream={stream}/>
         }
       }
       if play.game.is_charted() { <Banner/> }

@@ -10,7 +10,7 @@ path { stroke: var(--outline); stroke-width: 1.3; stroke-linejoin: round }
 .dressed .bunting { opacity: 1 }
 .dressed { animation-duration: 0.9s }
 
-.banner { display: flex; gap: 0.3em; margin: 0; padding: 0.1em 0.6em; border-radius: 0.3em; background: var(--paper); font: 1em var(--font-heading) }
+.banner { display: flex; gap: 0.35em; margin: 0; padding: 0.1em 0.6em; border-radius: 0.3em; background: var(--paper); font: 1em var(--font-heading) }
 .banner b { font-weight: 700; animation: hoist 0.6s }
 
 @keyframes rock { from { rotate: -2.5deg } to { rotate: 2.5deg } }

@@ -1,6 +1,6 @@
-.pin { position: absolute; translate: -50% -50%; width: max-content }
+.pin { position: absolute; translate: -50% -50%; width: max-content; pointer-events: none }
 
-button { position: relative; display: grid; justify-items: center; gap: 0; min-height: 0; cursor: pointer; transition: scale 0.12s }
+button { position: relative; display: grid; justify-items: center; gap: 0; min-height: 0; pointer-events: auto; cursor: pointer; transition: scale 0.12s }
 button:hover { scale: 1.06 }
 
 .sign {

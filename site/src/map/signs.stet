@@ -2,7 +2,7 @@
 import ../play
 import ../rules/river { Stretch }
 import ../rules/wording { describe, formula, name_stretch }
-import ./chart { height, width }
+import ./chart { Stream, height, width }
 import ./point { Point }
 
 // Centers its children on a point of the map.
@@ -24,7 +24,7 @@ pub view VillageSign(village: Int, at: Point) {
   </Pin>
 }
 
-pub view StretchTag(stretch: Stretch, at: Point) {
+pub view StretchTag(stretch: Stretch, stream: Stream) {
   live label = play.label_of(stretch)
   live reading = @label.map(change => describe(change)) else "no label"
   live standing = play.game.standing(stretch.village)
@@ -34,7 +34,8 @@ pub view StretchTag(stretch: Stretch, at: Point) {
     else => ""
   }
 
-  <Pin at={at}>
+  // A blank tag is small enough to stay on the water, where a label may have to stand aside.
+  <Pin at={if @label is none { stream.point_at(0.5) } else { stream.tag }}>
     <button
       class="plain tag"
       class.blank={@label is none}

@@ -18,8 +18,9 @@ h2 { margin: 0; font-size: 1.6rem }
   color: var(--muted-foreground);
 }
 
-/* On a phone, the form comes straight after the map, so that a whisper can be watched. */
+/* On a phone the title goes above the map, so that the form is next to the words that it sends. */
 @media (max-width: 800px) {
-  .panel { padding-inline: 1rem; border-left: 0 }
-  .panel > :global(form) { order: -1 }
+  .panel { display: contents }
+  .panel > :global(*) { margin-inline: 1rem }
+  .title { order: -1 }
 }

@@ -138,7 +138,7 @@ fn scandal() -> Plan {
 fn hearsay() -> Plan {
   Plan {
     title: "The Hearsay",
-    lesson: "This is the longest river in the county, and nothing has ever come down it unchanged. You know all that you need to.",
+    lesson: "This is the longest river in the county, and very little comes down it unchanged. You know all that you need to.",
     villages: [
       village("Last Word", [:hushing, :puffing]),
       village("Murmurby", [:clipping], into: 0),
