@@ -5,6 +5,9 @@ import ./panel/panel { Panel }
 import ./phrasebook { Phrasebook }
 import ./play
 import ./top_bar { TopBar }
+import ./voice { BrowserVoice, Voice }
+
+with Voice = BrowserVoice {}
 
 view Page() {
   <div class="app">

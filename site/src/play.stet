@@ -10,6 +10,7 @@ import ./rules/moves { Move, replay }
 import ./rules/river { Stretch }
 import ./rules/river_id { RiverId, suggest }
 import ./rules/word { Word }
+import ./voice
 
 live saved = storage.slot("logbook", Logbook {}, on.outside_change: land())
 pub live logbook = @saved.value
@@ -98,9 +99,7 @@ pub fn ask_for_hint() { make(:hint(@village)) }
 pub fn whisper(said: Word) {
   earlier_moves = @history.size
   make(:whisper(@village, said))
-  if not Window.matches_media("(prefers-reduced-motion: reduce)") {
-    float(Voyage { village: @village, said, earlier_moves })
-  }
+  float(Voyage { village: @village, said, earlier_moves })
 }
 
 pub fn start_over(name: Str) {
@@ -125,16 +124,21 @@ action float(voyage: Voyage) {
   restart if running
 
   @voyage = voyage
-  @drifted = 0.0
-  length = F64(@river.course(voyage.village).size)
-
-  // A long river runs faster, so that no voyage tries the player's patience.
-  milliseconds = 700.0 + 350.0 * length
-  start = await Window.next_frame()
-  while @drifted < length {
-    now = await Window.next_frame()
-    @drifted = min((now - start) / milliseconds, 1.0) * length
+  if not Window.matches_media("(prefers-reduced-motion: reduce)") {
+    await drift(F64(@river.course(voyage.village).size))
   }
 
   @voyage = none
+  voice.repeat(@river.hear(voyage.village, voyage.said))
+}
+
+// A long river runs faster, so that no voyage tries the player's patience.
+fn drift(stretches: F64) {
+  milliseconds = 700.0 + 350.0 * stretches
+  @drifted = 0.0
+  start = await Window.next_frame()
+  while @drifted < stretches {
+    now = await Window.next_frame()
+    @drifted = min((now - start) / milliseconds, 1.0) * stretches
+  }
 }

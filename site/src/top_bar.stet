@@ -3,6 +3,7 @@ import icons { Icon }
 import widgets/dialog
 import ./play
 import ./river_list { RiverList }
+import ./voice
 
 action start_over() {
   skip if running
@@ -35,6 +36,10 @@ pub view TopBar() {
       on.click={start_over()}
     >
       <Icon name={icons.rotate_ccw}/><span class="wide-only">"Start over"</span>
+    </button>
+    <button class="ghost" aria-label="Voice" aria-pressed={voice.is_on} on.click={voice.toggle()}>
+      <Icon name={if voice.is_on { icons.volume_2 } else { icons.volume_x }}/>
+      <span class="wide-only">"Voice"</span>
     </button>
   </header>
   if @is_choosing { <RiverList on.close={@is_choosing = false}/> }
