@@ -10,6 +10,6 @@ h1 { margin: 0 auto 0 0; font-size: 1.4rem; font-style: italic; white-space: now
 
 @media (max-width: 800px) {
   header { gap: 0; padding: 0.25rem 0.25rem 0.25rem 1rem }
-  h1 { font-size: 1.15rem }
+  h1 { font-size: min(1.15rem, 4.8vw) }
   button { padding-inline: 0.6rem }
 }

@@ -1,6 +1,7 @@
 // The page's title, and the buttons that aren't about any one village.
 import icons { Icon }
 import widgets/dialog
+import ./help { Help }
 import ./play
 import ./river_list { RiverList }
 import ./voice
@@ -23,6 +24,7 @@ action start_over() {
 
 pub view TopBar() {
   var is_choosing = false
+  var is_helping = false
 
   <header>
     <h1>"The Gossiping River"</h1>
@@ -41,6 +43,10 @@ pub view TopBar() {
       <Icon name={if voice.is_on { icons.volume_2 } else { icons.volume_x }}/>
       <span class="wide-only">"Voice"</span>
     </button>
+    <button class="ghost" aria-label="How to play" on.click={@is_helping = true}>
+      <Icon name={icons.book_open}/><span class="wide-only">"How to play"</span>
+    </button>
   </header>
+  if @is_helping { <Help on.close={@is_helping = false}/> }
   if @is_choosing { <RiverList on.close={@is_choosing = false}/> }
 }

@@ -1,0 +1,43 @@
+// The dialog that explains the game.
+import widgets/dialog { Dialog }
+import ./rules/change { Change }
+import ./rules/course { carry }
+import ./rules/wording { formula }
+import ./spelling { Echo }
+
+pub view Help(on.close) {
+  <Dialog class="help" aria-label="How to play" on.close={on.close()}>
+    <h2>"How to play"</h2>
+    <ol>
+      <li>
+        <b>"Whisper. "</b>
+        "Pick a village and type any word. Each stretch below it makes one change, once, to the "
+        "letters that reach it. You hear only what's left at the mouth."
+      </li>
+      <li>
+        <b>"Label. "</b>
+        "Press a stretch's question mark and choose what you think it does. Check your labels from "
+        "the sea upward. A wrong one comes back with a word that shows why."
+      </li>
+      <li>
+        <b>"Deliver. "</b>
+        "The ship then asks for a message from each spring. Find a word that the river will turn "
+        "into it. There always is one."
+      </li>
+    </ol>
+    <p>"One change can make or spoil the conditions for the next, so the order matters."</p>
+    <div class="orders">
+      <Order first={:softening} second={:clipping}/>
+      <Order first={:clipping} second={:softening}/>
+    </div>
+    <footer><button class="primary" on.click={on.close()}>"To the river"</button></footer>
+  </Dialog>
+}
+
+view Order(first: Change, second: Change) {
+  <p>
+    <small><b>{formula(first)}</b>" {first.place.wording}, then "</small>
+    <small><b>{formula(second)}</b>" {second.place.wording}"</small>
+    <Echo said="lupo" heard={carry([first, second], "lupo")}/>
+  </p>
+}
