@@ -48,3 +48,16 @@ test "the dice make up a word that's ready to whisper" {
   wait(2s)
   expect notes(tab).size == 1
 }
+
+test "clicking and typing at random breaks nothing" {
+  set_time_limit(2m)
+  tab = open_tab("/?river={each("prattle", "chatter")}")
+  tab.set_frame_rate(4)
+  expect tab.run_random_steps(80) succeeds
+}
+
+test "the page fits the narrowest phones" {
+  tab = open_tab("/?river=hearsay")
+  tab.resize(320, 640)
+  expect not tab.overflows_horizontally(css("html"))
+}

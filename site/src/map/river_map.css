@@ -15,7 +15,7 @@
   font-size: clamp(11px, min(2.3cqw, 2cqh), 17px);
 }
 
-svg { position: absolute; inset: 0; width: 100%; height: 100%; overflow: visible }
+svg { position: absolute; inset: 0; width: 100%; height: 100%; overflow: visible; will-change: transform }
 
 @media (max-width: 800px) {
   .landscape { height: min(100vw * 820 / 720, 40rem) }

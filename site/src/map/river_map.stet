@@ -11,8 +11,9 @@ import ./water { Water }
 pub view RiverMap() {
   <section class="landscape" aria-label="Map">
     <div class="sheet">
+      // The land has a picture of its own, so that it isn't painted again whenever the water moves.
+      <svg viewBox="0 0 {width} {height}" aria-hidden="true"><Land chart={play.layout}/></svg>
       <svg viewBox="0 0 {width} {height}" aria-hidden="true">
-        <Land chart={play.layout}/>
         <Water chart={play.layout} route={play.river.route(play.village)}/>
         <Ship/>
       </svg>

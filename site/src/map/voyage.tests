@@ -43,3 +43,10 @@ test "walking to another village doesn't change where a word came from" {
   wait(2s)
   expect notes(tab).is_empty() and tab.texts(css(".mouth .spelling")) == ["ada"]
 }
+
+test "for someone who wants less motion, a word arrives at once" {
+  tab = open_tab("/")
+  tab.set_reduced_motion(true)
+  start_whisper(tab, "Natterby", "hata")
+  expect tab.count(css(".drifter")) == 0 and notes(tab) == ["hata → ada"]
+}
