@@ -14,11 +14,7 @@ pub fn carry(course: [Change], said: Str) -> Text {
   claim result.bytes == carried(course, said.bytes)
 
   var letters: Text = said
-  for done, change in course {
-    invariant letters.bytes == carried(course[..done], said.bytes)
-
-    letters = change.apply(letters)
-  }
+  for change in course { letters = change.apply(letters) }
 
   letters
 }

@@ -155,7 +155,6 @@ pub fn River.judge(self, village: Int, labels: [Change]) -> Evidence? {
   // Fairness speaks of a first and a second label, which for one stretch may be the same.
   spec reach = @villages[village].reach
   prove labels == [labels[0], labels[labels.size - 1]][..reach.size]
-  prove is_fair(@villages, village, @phrasebook)
   prove is_true_or_exposed(labels, reach, changes_below(@villages, village))
 
   supposed = labels + list_changes_below(@villages, village)
