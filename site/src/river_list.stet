@@ -7,7 +7,11 @@ import ./map/point { path }
 import ./panel/stars { StarRow }
 import ./play
 import ./rules/atlas { Level }
+import ./rules/river { River }
 import ./rules/river_id { RiverId, river_of_the_day }
+
+// These are built with the page, since checking seven rivers for fairness would hold the dialog up.
+const mapped_rivers: List<River> = Level.all.map(level => level.plan().puzzle().river)
 
 pub fn go_to_wild_river() { router.push("?river={1 + Random.below(99_999)}") }
 
@@ -62,7 +66,13 @@ view RiverLink(id: RiverId, title: Str, on.follow) {
 }
 
 view Sketch(id: RiverId) {
-  live towns = Chart(id.plan().puzzle().river, id.seed()).towns
+  live river = if id is :mapped(level) {
+    mapped_rivers[Int(level)]
+  } else {
+    id.plan().puzzle().river
+  }
+
+  live towns = Chart(@river, id.seed()).towns
 
   <svg viewBox="0 60 {width} {height - 100.0}" aria-hidden="true">
     for i, stream in @towns.flat_map(town => town.streams) key i { <path d={path(stream.points)}/> }
