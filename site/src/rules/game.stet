@@ -141,6 +141,13 @@ pub type Standing =
 pub fn Game.standing(self, village: Int) -> Standing {
   require @puzzle.river.has(village)
 
+  // A player who has the right labels is never told that they're wrong, or that one is missing.
+  claim if every part, label in @surveys[village].labels {
+    label == @puzzle.river.villages[village].reach[part]
+  } {
+    result is :ready(_) | :confirmed | :waiting_for(_)
+  }
+
   if @surveys[village].is_confirmed { return :confirmed }
   if @puzzle.river.villages[village].into is some(next) and not @surveys[next].is_confirmed {
     return :waiting_for(next)

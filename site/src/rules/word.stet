@@ -10,6 +10,9 @@ pub type Problem = blank | not_letters | too_long
 pub fn read(typed: Str) -> Word {
   claim if is_typable(typed) { succeeds and result == typed }
 
+  // The word behind a message or a rejection is a Word, so it can always be typed.
+  claim if Word.of(typed) is not none { succeeds and result == typed }
+
   letters = typed.trim().lower_ascii()
   if letters.is_empty() { fail Problem.blank }
   if not letters.bytes.all(c => c is 'a'..='z') { fail Problem.not_letters }
