@@ -2,7 +2,8 @@
 
 h2 { font-size: 1.4rem }
 b { font: 700 1.15em var(--font-heading) }
-p, ol { margin: 0; color: var(--foreground) }
+p, ol { color: var(--foreground) }
+.orders p { margin: 0 }
 li + li { margin-top: 0.5rem }
 
 .orders { display: grid; grid-template-columns: repeat(auto-fit, minmax(14rem, 1fr)); gap: 0.5rem }

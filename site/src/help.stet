@@ -11,7 +11,7 @@ pub view Help(on.close) {
     <ol>
       <li>
         <b>"Whisper. "</b>
-        "Pick a village and type any word. Each stretch below it makes one change, once, to the "
+        "Pick a village and type up to ten letters. Each stretch below it makes one change, once, to the "
         "letters that reach it. You hear only what's left at the mouth."
       </li>
       <li>

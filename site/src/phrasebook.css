@@ -1,6 +1,7 @@
 .phrasebook { width: min(58rem, 100vw - 1.5rem); max-width: none; background: var(--paper) }
 
 header, footer { display: flex; align-items: center; justify-content: space-between; gap: 1rem }
+header { flex-wrap: nowrap; align-items: start }
 h2 { margin: 0; font-size: 1.4rem }
 small { color: var(--muted-foreground) }
 

@@ -1,6 +1,7 @@
 .river-list { width: min(48rem, 100vw - 1.5rem); max-width: none; background: var(--paper) }
 
 header, footer { display: flex; align-items: center; justify-content: space-between; gap: 0.5rem 1rem }
+header { flex-wrap: nowrap; align-items: start }
 h2 { margin: 0; font-size: 1.4rem }
 
 nav { display: grid; grid-template-columns: repeat(auto-fill, minmax(min(9rem, 40%), 1fr)); gap: 0.6rem }
