@@ -1,4 +1,5 @@
-import test_tabs { BrowserTab, css, open_tab }
+import test_tabs { BrowserTab, css, open_blank_tab, open_tab }
+import time
 import ./player { notes, start_whisper, whisper, win_the_prattle }
 
 with test_tabs
@@ -57,4 +58,14 @@ test "a wild river's address gives a friend the same river" {
   expect title(tab).starts_with("Wild River ") and title(friend) == title(tab)
   expect friend.texts(css(".sign")) == tab.texts(css(".sign"))
   expect friend.texts(css(".suspects li")) == tab.texts(css(".suspects li"))
+}
+
+test "today's river has the date for its number" {
+  tab = open_blank_tab()
+  tab.set_time_zone("UTC")
+  tab.visit("/")
+  tab.click("Rivers")
+  tab.click(css("nav b", text: "Today's river"))
+  digits = "{time.date(Clock.now())}".replace("-", "")
+  expect title(tab) == "Wild River {digits}"
 }

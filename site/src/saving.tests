@@ -56,3 +56,20 @@ test "a logbook that can't be read is treated as empty" {
   whisper(tab, "Chinwag", "aha")
   expect notes(tab) == ["aha → aa"]
 }
+
+test "a reload picks up at the village that's next" {
+  tab = open_tab("/")
+  confirm(tab, "Chinwag to the sea", "drop h everywhere")
+  tab.reload()
+  expect tab.is_visible("Heard from Earshot")
+}
+
+test "a word that's afloat is dropped when another tab starts the river over" {
+  (one, other) = (open_tab("/"), open_tab("/"))
+  start_whisper(one, "Natterby", "hata")
+  expect one.count(css(".drifter")) == 1
+  other.click("Start over")
+  other.click("Wipe my notes")
+  wait(100ms)
+  expect one.count(css(".drifter")) == 0 and notes(one).is_empty()
+}

@@ -21,6 +21,7 @@ test "a wrong label comes back with a word, which the player can try for themsel
   confirm(tab, "Natterby to Chinwag", "drop vowel at the end")
   expect tab.texts(css(".rejection dt")) == ["Whispered here", "Your map says", "The mouth says"]
   expect tab.texts(css(".rejection dd")) == ["ata", "at", "ada"] and notes(tab) == ["ata → ada"]
+  expect tab.texts(css(".mouth")) == ["The mouth is listening"]
   whisper(tab, "Natterby", "ata")
   expect notes(tab) == ["ata → ada", "ata → ada"]
 
