@@ -4,4 +4,4 @@
 mark { padding: 0; border-radius: 0.15em; color: var(--changed); background: var(--changed-wash) }
 
 .said .spelling { font-weight: 400 }
-.said mark { color: inherit; background: none; text-decoration: underline 2px var(--changed); text-underline-offset: 0.2em }
+.said mark { color: inherit; background: none; text-decoration: underline 2px var(--changed); text-underline-offset: 0.25em; text-decoration-skip-ink: none }
