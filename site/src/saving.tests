@@ -73,3 +73,19 @@ test "a word that's afloat is dropped when another tab starts the river over" {
   wait(100ms)
   expect one.count(css(".drifter")) == 0 and notes(one).is_empty()
 }
+
+// This is written out, so that it stays as it was saved whatever happens to the code.
+const first_version_logbook = `{"moves":{"20270109":[{"pencil":[0,0,"hardening"]},{"check":0},{"pencil":[1,0,"rounding"]},{"check":1},{"pencil":[2,0,"hushing"]},{"check":2},{"pencil":[2,0,null]},{"pencil":[2,0,"puffing"]},{"check":2},{"pencil":[3,0,"clipping"]},{"check":3},{"pencil":[4,0,"hissing"]},{"check":4},{"whisper":[3,"helloa"]},{"hint":4}]},"best_stars":{"prattle":2}}`
+
+test "a game that the first version saved on a wild river opens where it was left" {
+  tab = open_tab("/?river=20270109")
+  tab.store(:local, "logbook", first_version_logbook)
+  tab.reload()
+  expect tab.count(css(".tag.confirmed")) == 5
+  expect tab.texts(css(".request"))
+    == ["hello delivered", "water from Chortle", "pilot from Long Story"]
+  expect tab.texts(css(".clue")) == ["Put “b d g → p t k everywhere” to work for you."]
+  expect tab.texts(css(".stars li")) == ["1 wrong label", "1 of 16 whispers", "1 hint"]
+  tab.click("Rivers")
+  expect tab.attribute(css("nav .star-row"), "aria-label") == "2 of 3 stars"
+}
