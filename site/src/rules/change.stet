@@ -4,6 +4,14 @@ import json { Json }
 pub const vowels = "aeiou"
 pub const consonants = "bcdfghjklmnpqrstvwxyz"
 
+// The claims spell these out for themselves, so that a slip in either list can't pass.
+spec fn is_vowel(letter: u8) -> Bool { letter is 'a' | 'e' | 'i' | 'o' | 'u' }
+spec fn is_consonant(letter: u8) -> Bool { letter is 'a'..='z' and not is_vowel(letter) }
+
+claim every letter: u8 {
+  vowels.has(letter) == is_vowel(letter) and consonants.has(letter) == is_consonant(letter)
+}
+
 // This stands for the missing neighbor of a word's first or last letter.
 const edge: u8 = '#'
 
@@ -18,7 +26,28 @@ pub table Place    | wording: Str {
   before_consonant | "before a consonant"
 }
 
+// What a player takes the last words of a label to mean.
+spec fn is_described(wording: Str, before: u8, after: u8) -> Bool {
+  match wording {
+    "everywhere" => true
+    "at the start" => before is not 'a'..='z'
+    "at the end" => after is not 'a'..='z'
+    "between vowels" => is_vowel(before) and is_vowel(after)
+    "before e or i" => after == 'e' or after == 'i'
+    "before m or n" => after == 'm' or after == 'n'
+    "after m or n" => before == 'm' or before == 'n'
+    "before a consonant" => is_consonant(after)
+    else => false
+  }
+}
+
+spec fn is_neighbor(letter: u8) -> Bool { letter == edge or letter is 'a'..='z' }
+
 fn Place.lies_between(self, before: u8, after: u8) -> Bool {
+  claim if is_neighbor(before) and is_neighbor(after) {
+    result == is_described(@wording, before, after)
+  }
+
   match self {
     :anywhere => true
     :at_start => before == edge
@@ -76,6 +105,14 @@ pub fn Change.outcome(self, sound: u8) -> List<u8> {
 }
 
 fn Change.rewrite(self, before: u8, letter: u8, after: u8) -> List<u8> {
+  // A letter is changed if it's one of the change's sounds, in the place that the label names.
+  claim if is_neighbor(before) and is_neighbor(after) {
+    (result != [letter]) == (@sounds.has(letter) and is_described(@place.wording, before, after))
+  }
+
+  // So no stretch hands on anything that the next could take for the edge of the word.
+  claim if letter is 'a'..='z' { every made in result { made is 'a'..='z' } }
+
   is_struck = @sounds.has(letter) and @place.lies_between(before, after)
   if is_struck { @outcome(letter) } else { [letter] }
 }
