@@ -25,9 +25,8 @@ pub fn Plan.river(self) -> River? {
 }
 
 pub fn Plan.puzzle(self) -> Puzzle {
-  var puzzle = Puzzle(@river() else panic("{@title} is unfair"))
-  for (village, source) in @sources { puzzle.request(village, source) }
-  puzzle
+  river = @river() else panic("{@title} is unfair")
+  Puzzle.of(river, @sources) else panic("{@title} has messages that can't be asked for")
 }
 
 fn village(name: Str, reach: Reach, into: Int? = none) -> Village { Village { name, into, reach } }

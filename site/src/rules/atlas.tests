@@ -1,3 +1,5 @@
+import ./wild { is_audible }
+
 table phrase(level: Level) -> Str {
   :prattle => "more water"
   :tattle  => "good idea"
@@ -11,6 +13,12 @@ table phrase(level: Level) -> Str {
 test "every river is fair, and its messages make a phrase" {
   level = each(Level.all)
   expect level.plan().puzzle().requests.map(request => request.message).join(" ") == phrase(level)
+}
+
+test "the ship asks for a message from each spring, as the help says, and every stretch can be heard" {
+  puzzle = each(Level.all).plan().puzzle()
+  expect puzzle.requests.map(request => request.village) == puzzle.river.springs()
+  expect puzzle.river.numbers().all(village => is_audible(puzzle.river, village))
 }
 
 test "no message gets through by being whispered as it is" {

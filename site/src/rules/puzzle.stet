@@ -14,14 +14,45 @@ pub type Puzzle { pub readonly river: River, pub readonly requests: List<Request
     @river.has(request.village)
       and request.message.bytes == @river.echo(request.village, request.source)
   }
+  // There's something to deliver, so labeling alone never wins.
+  claim not @requests.is_empty()
+  // A message can be heard, and isn't its own source, which would leave the hints nothing to say.
+  claim every request in @requests { request.message != "" and request.message != request.source }
+  // The page and the hints find a message by its village.
+  claim every i, one in @requests {
+    every j, other in @requests { i == j or one.village != other.village }
+  }
 
-pub fn Puzzle.new(river: River) -> Puzzle { Puzzle { river, requests: [] } }
+// Asks for whatever the river makes of each word, from its village. Returns none if those messages
+// wouldn't keep the promises above.
+pub fn Puzzle.of(river: River, sources: [(Int, Word)]) -> Puzzle? {
+  claim (result is not none) == can_be_asked(river, sources)
+  claim if result is some(puzzle) {
+    puzzle.river == river
+      and puzzle.requests.size == sources.size
+      and every i, request in puzzle.requests { (request.village, request.source) == sources[i] }
+  }
 
-// Asks for whatever the river makes of `source`.
-pub fn Puzzle.request(edit self, village: Int, source: Word) {
-  require @river.has(village)
+  if sources.is_empty() { return none }
+  var requests = List<Request>()
+  for (village, source) in sources {
+    if not river.has(village) or requests.any(other => other.village == village) { return none }
+    message = river.hear(village, source)
+    if message.is_empty() or message == source { return none }
+    requests.push(Request { village, source, message })
+  }
 
-  @requests.push(Request { village, source, message: @river.hear(village, source) })
+  Puzzle { river, requests }
+}
+
+spec fn can_be_asked(river: River, sources: [(Int, Word)]) -> Bool {
+  sources.size > 0 and every i in 0..sources.size {
+    (village, source) = sources[i]
+    river.has(village)
+      and river.echo(village, source).size > 0
+      and river.echo(village, source) != source.bytes
+      and every earlier in 0..i { sources[earlier].0 != village }
+  }
 }
 
 // A nudge names a change that can help. A spelling is one that would get the message through, if it
