@@ -111,7 +111,9 @@ fn Change.rewrite(self, before: u8, letter: u8, after: u8) -> List<u8> {
   }
 
   // So no stretch hands on anything that the next could take for the edge of the word.
-  claim if letter is 'a'..='z' { every made in result { made is 'a'..='z' } }
+  claim if letter is 'a'..='z' {
+    every made in result { made is 'a'..='z' }
+  }
 
   is_struck = @sounds.has(letter) and @place.lies_between(before, after)
   if is_struck { @outcome(letter) } else { [letter] }

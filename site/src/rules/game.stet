@@ -38,6 +38,30 @@ pub type Game {
   }
   // Whenever labels were rejected, the word that came with them exposes a real difference.
   claim every rejection in @rejections { is_justified(rejection, @puzzle.river) }
+  // No label is ever confirmed or rejected until the water below it is confirmed.
+  claim every village, survey in @surveys {
+    if survey.is_confirmed { is_confirmed_below(@puzzle.river, @surveys, village) }
+  }
+  claim every rejection in @rejections {
+    is_confirmed_below(@puzzle.river, @surveys, rejection.village)
+  }
+  claim every method { keeps_progress(old self, self) }
+
+// Whether the next village down is confirmed, or else the sea comes next.
+spec fn is_confirmed_below(river: River, surveys: [Survey], village: Int) -> Bool {
+  if river.villages[village].into is some(next) { surveys[next].is_confirmed } else { true }
+}
+
+// A confirmed label stays confirmed, and no note, rejection or hint is ever rewritten or lost.
+pub spec fn keeps_progress(before: Game, after: Game) -> Bool {
+  after.puzzle == before.puzzle
+    and every village, survey in before.surveys {
+      if survey.is_confirmed { after.surveys[village] == survey }
+    }
+    and after.notes.starts_with(before.notes)
+    and after.rejections.starts_with(before.rejections)
+    and after.hints.starts_with(before.hints)
+}
 
 // Every label is from the phrasebook, and a confirmed one is true.
 spec fn is_sound(survey: Survey, river: River, village: Int) -> Bool {
@@ -57,6 +81,14 @@ spec fn is_justified(rejection: Rejection, river: River) -> Bool {
 }
 
 pub fn Game.new(puzzle: Puzzle) -> Game {
+  // A new game gives nothing away, and holds nothing against the player.
+  claim result.puzzle == puzzle
+  claim every survey in result.surveys {
+    every label in survey.labels { label is none }
+  }
+
+  claim result.notes.is_empty() and result.rejections.is_empty() and result.hints.is_empty()
+
   surveys = puzzle.river.villages.map(village => {
     Survey { labels: List<Change?>.filled(village.reach.size, none) }
   })
@@ -76,6 +108,16 @@ pub fn Note.delivers(self, request: Request) -> Bool {
 
 // The first village that has labels to confirm, or else a message to send.
 pub fn Game.next_village(self) -> Int? {
+  // Until the game is won, there's always a village where the player can get on with it.
+  claim (result is none) == @is_won()
+  claim if result is some(village) {
+    if @is_charted() {
+      any request in @puzzle.requests { request.village == village and not @is_delivered(request) }
+    } else {
+      not @surveys[village].is_confirmed and is_confirmed_below(@puzzle.river, @surveys, village)
+    }
+  }
+
   if not @is_charted() {
     return @surveys.find_where(survey => not survey.is_confirmed)
   }
@@ -110,20 +152,39 @@ pub fn Game.whisper(edit self, village: Int, said: Word) {
   @notes.push(Note { village, said, heard: @puzzle.river.hear(village, said), purpose })
 }
 
+spec fn Game.can_write(self, village: Int, part: Int, label: Change?) -> Bool {
+  @surveys.get(village) is some(survey)
+    and not survey.is_confirmed
+    and 0 <= part < survey.labels.size
+    and (if label is some(change) { @puzzle.river.phrasebook.has(change) })
+}
+
 // Writes a label on a stretch, or rubs it out. A confirmed label stays as it is.
 pub fn Game.pencil(edit self, village: Int, part: Int, label: Change?) {
+  spec can_write = (old self).can_write(village, part, label)
+  claim every at, survey in old @surveys {
+    @surveys[at].is_confirmed == survey.is_confirmed and every i, was in survey.labels {
+      @surveys[at].labels[i] == if can_write and at == village and i == part { label } else { was }
+    }
+  }
+
+  // Penciling is free.
+  claim @notes == old @notes and @rejections == old @rejections and @hints == old @hints
+
   survey = @surveys.get(village) else return
   if survey.is_confirmed or not (0 <= part < survey.labels.size) { return }
   if label is some(change) and not @puzzle.river.phrasebook.has(change) { return }
   @surveys[village].labels[part] = label
 }
 
+spec fn Survey.reads(self, labels: [Change]) -> Bool {
+  labels.size == @labels.size and every part, label in @labels { label == labels[part] }
+}
+
 // A reach's labels, or none if any is still blank.
 pub fn Survey.filled_labels(self) -> List<Change>? {
   claim (result is none) == any label in @labels { label is none }
-  claim if result is some(filled) {
-    filled.size == @labels.size and every part, label in @labels { label == filled[part] }
-  }
+  claim if result is some(filled) { @reads(filled) }
 
   if @labels.any(label => label is none) { return none }
   @labels.map(label => label else panic("a blank was missed"))
@@ -146,6 +207,25 @@ pub fn Game.standing(self, village: Int) -> Standing {
     label == @puzzle.river.villages[village].reach[part]
   } {
     result is :ready(_) | :confirmed | :waiting_for(_)
+  }
+
+  // Labels wait just when the water below them is unconfirmed.
+  claim (result is :waiting_for(_)) == not is_confirmed_below(@puzzle.river, @surveys, village)
+  claim (result is :confirmed) == @surveys[village].is_confirmed
+  claim match result {
+    :confirmed => true
+    :blank => any label in @surveys[village].labels { label is none }
+    :waiting_for(next) => @puzzle.river.villages[village].into == next
+    // The word that's shown is about the labels that are there now, and not an earlier guess.
+    :rejected(evidence) => any rejection in @rejections {
+      rejection.village == village
+        and rejection.evidence == evidence
+        and @surveys[village].reads(rejection.labels)
+    }
+    // Nobody is charged twice for the same mistake.
+    :ready(labels) => @surveys[village].reads(labels) and every rejection in @rejections {
+      rejection.village != village or rejection.labels != labels
+    }
   }
 
   if @surveys[village].is_confirmed { return :confirmed }
@@ -171,7 +251,22 @@ pub fn Game.check(edit self, village: Int) {
     } else {
       @standing(village) is :rejected(_)
     }
+  } else {
+    self == old self
   }
+
+  // A wrong guess counts once, and its word goes in the notebook. A right one costs nothing.
+  claim if old @standing(village) is :ready(labels) and @standing(village) is :rejected(evidence) {
+    @rejections == old @rejections + [Rejection { village, labels, evidence }]
+      and @notes
+        == old @notes
+          + [Note { village, said: evidence.said, heard: evidence.heard, purpose: :evidence }]
+  } else {
+    @rejections == old @rejections and @notes == old @notes
+  }
+
+  claim every other, survey in old @surveys { other == village or @surveys[other] == survey }
+  claim @hints == old @hints
 
   :ready(labels) = @standing(village) else return
   if @puzzle.river.judge(village, labels) is some(evidence) {

@@ -1,3 +1,4 @@
+import ./atlas { Level }
 import ./puzzle { two_messages }
 
 fn Game.label(edit self, village: Int, labels: [Change]) {
@@ -21,6 +22,16 @@ test "labels are checked from the sea upward" {
   expect game.standing(2) == :ready([:puffing])
   game.check(2)
   expect game.standing(2) == :confirmed and not game.is_charted()
+}
+
+// On The Rumor, Nosey End (2) flows into Quipton (1), and that into Jawbridge (0).
+test "a label waits for the next village down, even when the one by the sea is confirmed" {
+  var game = Game(Level.rumor.plan().puzzle())
+  game.label(0, [:sighing])
+  game.label(2, [each(Change.trailing_off, Change.puffing)])
+  expect game.standing(2) == :waiting_for(1) and game.rejections.is_empty()
+  game.label(1, [:hushing])
+  expect game.standing(2) is :ready(_)
 }
 
 test "both stretches of a waterfall need a label before either is checked" {
