@@ -54,6 +54,25 @@ test "the notebook says which notes the penciled labels explain" {
   expect tab.texts(css(".remark")) == ["your map says dapa", "fits your map"]
 }
 
+test "a map is judged by every label on the way down, and checked only from the sea upward" {
+  tab = open_tab("/?river=rumor")
+  whisper(tab, "Nosey End", "hsat")
+  confirm(tab, "Jawbridge to the sea", "s → h at the start")
+  pencil(tab, "Nosey End to Quipton", "drop consonant at the end")
+  expect notes(tab) == ["hsat → ha"] and tab.count(css(".remark")) == 0
+  expect tab.texts(css("#verdict button")) == ["Quipton"]
+
+  pencil(tab, "Quipton to Jawbridge", "p k → f h everywhere")
+  tab.type("Village", "Nosey End")
+  expect tab.texts(css(".remark")) == ["your map says hsa"]
+
+  tab.click("Quipton to Jawbridge: p k → f h everywhere")
+  tab.click("drop h everywhere")
+  tab.type("Village", "Nosey End")
+  expect tab.texts(css(".remark")) == ["fits your map"]
+  expect tab.texts(css("#verdict button")) == ["Quipton"]
+}
+
 test "on confirmed water, a word can be watched as it changes" {
   tab = open_tab("/")
   confirm(tab, "Chinwag to the sea", "drop h everywhere")

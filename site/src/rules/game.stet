@@ -1,8 +1,8 @@
 // What a player has found out about one river, and the moves that find out more.
 import ./change { Change }
-import ./course { carry }
+import ./course { carried, carry }
 import ./puzzle { Clue, Puzzle, Request }
-import ./river { Evidence, River, is_on_offer }
+import ./river { Evidence, River, is_on_offer, way_down }
 import ./word { Word }
 
 // A whisper is a test until every label is confirmed, and a message afterward. Evidence is the word
@@ -96,9 +96,22 @@ pub fn Game.new(puzzle: Puzzle) -> Game {
   Game { puzzle, surveys }
 }
 
-pub fn Game.is_charted(self) -> Bool { @surveys.all(survey => survey.is_confirmed) }
+pub fn Game.is_charted(self) -> Bool {
+  claim result == every survey in @surveys { survey.is_confirmed }
+
+  @surveys.all(survey => survey.is_confirmed)
+}
 
 pub fn Game.is_delivered(self, request: Request) -> Bool {
+  // Any word that arrives as the message will do, if it's sent from the village that was asked.
+  claim result == any note in @notes {
+    note.purpose == :message
+      and note.village == request.village
+      and @puzzle.river.echo(request.village, note.said) == request.message.bytes
+  }
+
+  claim if result { @is_charted() }
+
   @notes.any(note => note.delivers(request))
 }
 
@@ -135,6 +148,8 @@ pub fn Game.is_won(self) -> Bool {
     }
   }
 
+  claim result == every request in @puzzle.requests { @is_delivered(request) }
+
   @is_charted() and @puzzle.requests.all(request => @is_delivered(request))
 }
 
@@ -147,6 +162,14 @@ pub fn Game.whisper(edit self, village: Int, said: Word) {
       @is_delivered(request)
     }
   }
+
+  // The word is noted just as it was said, and is a message only if the river is labeled.
+  claim @notes.size == old @notes.size + 1
+    and @notes.last() is some(note)
+    and note.village == village
+    and note.said == said
+    and note.purpose == if @is_charted() { :message } else { :test }
+  claim self == Game { ..old self, notes: @notes }
 
   purpose: Purpose = if @is_charted() { :message } else { :test }
   @notes.push(Note { village, said, heard: @puzzle.river.hear(village, said), purpose })
@@ -184,7 +207,7 @@ spec fn Survey.reads(self, labels: [Change]) -> Bool {
 // A reach's labels, or none if any is still blank.
 pub fn Survey.filled_labels(self) -> List<Change>? {
   claim (result is none) == any label in @labels { label is none }
-  claim if result is some(filled) { @reads(filled) }
+  claim if result is some(filled) { @reads(filled) and filled == @written() }
 
   if @labels.any(label => label is none) { return none }
   @labels.map(label => label else panic("a blank was missed"))
@@ -277,11 +300,33 @@ pub fn Game.check(edit self, village: Int) {
   }
 }
 
+spec fn Survey.written(self) -> [Change] { @labels.filter_map(label => label) }
+
 // What the player's own labels say that the mouth will repeat, or none if there's a blank on the
 // way.
 pub fn Game.predict(self, village: Int, said: Str) -> Text? {
+  require @puzzle.river.has(village)
+  spec way = way_down(@puzzle.river.villages, village)
+  claim (result is none) == any passed in way {
+    any label in @surveys[passed].labels { label is none }
+  }
+
+  claim if result is some(predicted) {
+    predicted.bytes == carried(way.flat_map(passed => @surveys[passed].written()), said.bytes)
+  }
+
+  // A map that's right all the way down is never said to clash with what was heard.
+  claim if every passed in way { @surveys[passed].reads(@puzzle.river.villages[passed].reach) } {
+    result is some(predicted) and predicted.bytes == @puzzle.river.echo(village, said)
+  }
+
   var course = List<Change>()
-  for passed in @puzzle.river.route(village) { course += try @surveys[passed].filled_labels() }
+  for i, passed in @puzzle.river.route(village) {
+    invariant course == way[..i].flat_map(above => @surveys[above].written())
+
+    course += try @surveys[passed].filled_labels()
+  }
+
   carry(course, said)
 }
 

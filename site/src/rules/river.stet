@@ -84,6 +84,13 @@ fn check_labels(labels: [Change], reach: [Change], below: [Change]) -> Bool {
 
 // Returns none if the river would be unfair, as when one change hides another from every test word.
 pub fn River.of(villages: List<Village>, phrasebook: List<Change>) -> River? {
+  claim (result is not none)
+    == (flows_to_sea(villages)
+      and every at in 0..villages.size { is_fair(villages, at, phrasebook) })
+  claim if result is some(river) {
+    river.villages == villages and river.phrasebook == phrasebook
+  }
+
   if not flows_to_sea(villages) { return none }
   for at in 0..villages.size {
     if not check_fairness(villages, at, phrasebook) { return none }
@@ -120,8 +127,23 @@ pub fn River.hear(self, village: Int, said: Str) -> Text {
   carry(@course(village), said)
 }
 
+// A village, and then each one below it. Their reaches make up its whole course.
+pub spec fn way_down(villages: [Village], at: Int) -> [Int] {
+  require 0 <= at < villages.size
+  claim every passed in result { 0 <= passed <= at }
+  claim result.flat_map(passed => villages[passed].reach)
+    == villages[at].reach + changes_below(villages, at)
+  decreases at
+
+  next = villages[at].into else return [at]
+  if 0 <= next < at { [at] + way_down(villages, next) } else { [at] }
+}
+
 // The villages that a word passes, beginning with its own.
 pub fn River.route(self, village: Int) -> List<Int> {
+  require @has(village)
+  claim result == way_down(@villages, village)
+
   next = @villages[village].into else return [village]
   [village] + @route(next)
 }
