@@ -1,5 +1,5 @@
 import test_tabs { BrowserTab, css, open_tab, wait }
-import ../player { label_the_prattle, start_whisper, whisper }
+import ../player { confirm, label_the_prattle, start_whisper, whisper }
 
 with test_tabs
 
@@ -56,4 +56,25 @@ test "hints work back from the sea to a word that can be whispered" {
   expect tab.is_disabled("Hint")
   whisper(tab, "Natterby", "wather")
   expect tab.is_visible("It arrived intact.")
+}
+
+test "each message keeps its own hints, and so does each river" {
+  tab = labeled_tab()
+  tab.click("Hint")
+  tab.click("water from Natterby")
+  expect tab.count(css(".clue")) == 0
+  tab.click("Hint")
+  tab.click("Hint")
+  tab.click("more from Earshot")
+  expect tab.texts(css(".clue")) == ["Put “drop vowel at the end” to work for you."]
+
+  tab.click("Rivers")
+  tab.click(css("nav b", text: "The Tattle"))
+  confirm(tab, "Much Ado to the sea", "drop vowel at the end")
+  confirm(tab, "Inkling to Much Ado", "b d g → p t k at the end")
+  confirm(tab, "Blether to Much Ado", "drop vowel at the start")
+  expect requests(tab) == ["good from Inkling", "idea from Blether"]
+    and tab.count(css(".clue")) == 0
+  tab.back()
+  expect tab.texts(css(".clue")) == ["Put “drop vowel at the end” to work for you."]
 }

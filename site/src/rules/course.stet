@@ -9,6 +9,14 @@ pub spec fn carried(course: [Change], letters: [u8]) -> [u8] {
   changed(last, carried(course[..course.size - 1], letters))
 }
 
+// A word that's taken out partway down and put back arrives just as it would have.
+pub proof fn carries_on(course: [Change], done: Int, letters: [u8]) {
+  require 0 <= done <= course.size
+  claim carried(course[done..], carried(course[..done], letters)) == carried(course, letters)
+
+  if done < course.size { carries_on(course[..course.size - 1], done, letters) }
+}
+
 // What reaches the end of the course.
 pub fn carry(course: [Change], said: Str) -> Text {
   claim result.bytes == carried(course, said.bytes)

@@ -331,18 +331,50 @@ pub fn Game.predict(self, village: Int, said: Str) -> Text? {
 }
 
 pub fn Game.clues_given(self, request: Request) -> List<Clue> {
+  require @puzzle.requests.has(request)
+
+  // A message shows one clue for each hint that was taken at its own village.
+  spec taken = @hints.count(village => village == request.village)
+  claim result == @puzzle.clues(request)[..min(taken, @puzzle.clues(request).size)]
+
   var clues = @puzzle.clues(request)
   clues.truncate(@hints.count(village => village == request.village))
   clues
 }
 
 pub fn Game.has_another_clue(self, request: Request) -> Bool {
+  require @puzzle.requests.has(request)
+
+  // The hints don't run out on a message that's wanted until they've spelled a word that delivers
+  // it.
+  claim if @is_charted() and not @is_delivered(request) and not result {
+    @clues_given(request).last() is some(:spelling(_, word))
+      and Word.of(word) is not none
+      and @puzzle.river.echo(request.village, word) == request.message.bytes
+  }
+
+  claim if result { @is_charted() and not @is_delivered(request) }
+
   @is_charted()
     and not @is_delivered(request)
     and @clues_given(request).size < @puzzle.clues(request).size
 }
 
 pub fn Game.take_hint(edit self, village: Int) {
+  // A hint shows the next clue for that village's message, and nothing about any other.
+  claim every request in @puzzle.requests {
+    is_owed = request.village == village and (old self).has_another_clue(request)
+    @clues_given(request).size == (old self).clues_given(request).size + if is_owed { 1 } else { 0 }
+  }
+
+  // It's counted against the player only if it shows something new.
+  claim @hints == old @hints
+    or @hints == old @hints + [village] and any request in @puzzle.requests {
+      @clues_given(request).size > (old self).clues_given(request).size
+    }
+
+  claim self == Game { ..old self, hints: @hints }
+
   if @puzzle.requests.any(request => request.village == village and @has_another_clue(request)) {
     @hints.push(village)
   }

@@ -1,6 +1,6 @@
 // A river, with the messages that have to be sent down it.
 import ./change { Change }
-import ./course { stages }
+import ./course { carried, carries_on, stages }
 import ./river { River }
 import ./word { Word }
 
@@ -59,12 +59,42 @@ spec fn can_be_asked(river: River, sources: [(Int, Word)]) -> Bool {
 // had it on reaching that change.
 pub type Clue = nudge(Change) | spelling(Change, Text)
 
+spec fn is_helpful(clue: Clue, course: [Change], message: Str) -> Bool {
+  match clue {
+    :nudge(change) => course.has(change)
+    :spelling(change, spelling) => any at in 0..course.size {
+      course[at] == change and carried(course[at..], spelling.bytes) == message.bytes
+    }
+  }
+}
+
 // Works back from the sea, one change at a time. The last clue spells a word to whisper.
 pub fn Puzzle.clues(self, request: Request) -> List<Clue> {
+  require @requests.has(request)
+  spec course = @river.course(request.village)
+
+  // The last clue spells a word that can be typed, and that the river turns into the message.
+  claim result.last() is some(:spelling(_, word))
+    and Word.of(word) is not none
+    and @river.echo(request.village, word) == request.message.bytes
+
+  // No clue misleads. A nudge names a change on the way, and a spelling would get through from
+  // there.
+  claim every clue in result { is_helpful(clue, course, request.message) }
+
   changes = @river.course(request.village)
   spellings = stages(changes, request.source)
   var clues = List<Clue>()
   for passed, change in reverse changes {
+    invariant if clues.last() is some(last) {
+      last is :spelling(_, word) and word == spellings[passed]
+    } else {
+      request.message == spellings[passed]
+    }
+
+    invariant every clue in clues { is_helpful(clue, course, request.message) }
+
+    proof carries_on(course, passed, request.source.bytes)
     if spellings[passed] != spellings[passed + 1] {
       clues.push(:nudge(change))
       clues.push(:spelling(change, spellings[passed]))
