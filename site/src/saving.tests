@@ -1,5 +1,5 @@
 import test_tabs { css, open_tab, wait }
-import ./player { confirm, notes, pencil, start_whisper, tags, whisper }
+import ./player { confirm, notes, pencil, start_whisper, tags, whisper, win_the_prattle }
 
 with test_tabs
 
@@ -39,6 +39,22 @@ test "starting over asks first, and then wipes the river, with any word that's a
   wait(2s)
   expect tags(tab) == ["?", "?", "?"] and tab.is_visible("Heard from Chinwag")
   expect tab.texts(css(".mouth")) == ["The mouth is listening"]
+}
+
+test "starting over keeps the river's stars, and leaves other rivers alone" {
+  tab = open_tab("/?river=tattle")
+  whisper(tab, "Inkling", "bad")
+  tab.visit("/?river=prattle")
+  win_the_prattle(tab)
+  tab.click("Start over")
+  tab.click("Wipe my notes")
+  expect tags(tab) == ["?", "?", "?"]
+
+  tab.click("Rivers")
+  expect tab.attribute(css("nav .star-row"), "aria-label") == "3 of 3 stars"
+  tab.click(css("nav b", text: "The Tattle"))
+  tab.type("Village", "Inkling")
+  expect notes(tab) == ["bad → bat"]
 }
 
 test "the river can be played when nothing can be saved" {

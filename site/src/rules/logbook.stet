@@ -4,16 +4,41 @@ import ./moves { Move, replay }
 import ./puzzle { Puzzle }
 import ./score { stars_won }
 
-pub data Logbook { moves: Map<Text, List<Move>> = Map(), best_stars: Map<Text, Int> = Map() }
+pub type Logbook {
+  moves: Map<Text, List<Move>> = Map(),
+  pub readonly best_stars: Map<Text, Int> = Map(),
+}
+  // Playing a river again can't lose the stars that it has earned.
+  claim every method { keeps_stars(old self, self) }
+
+spec fn keeps_stars(before: Logbook, after: Logbook) -> Bool {
+  every name, stars in before.best_stars {
+    after.best_stars.get(name) is some(best) and best >= stars
+  }
+}
+
 pub Logbook is Json
+
+pub fn Logbook.new() -> Logbook { Logbook {} }
 
 pub fn Logbook.moves_on(self, river: Str) -> List<Move> { @moves.get(river) else [] }
 
 pub fn Logbook.record(edit self, river: Str, puzzle: Puzzle, move: Move) {
-  // Playing a river again can't lose the stars that it has earned.
-  claim every name, stars in old @best_stars {
-    @best_stars.get(name) is some(best) and best >= stars
+  // The move is added to its own river's game, and no other river is touched.
+  claim @moves_on(river) == (old self).moves_on(river) + [move]
+  claim every other: Text {
+    other == river
+      or @moves.get(other) == (old @moves).get(other)
+        and @best_stars.get(other) == (old @best_stars).get(other)
   }
+
+  // Stars come only from a game that's won, and the better of the two scores is kept.
+  claim @best_stars.get(river)
+    == match (stars_won(replay(puzzle, @moves_on(river))), (old @best_stars).get(river)) {
+      (some(stars), some(best)) => some(max(stars, best))
+      (some(stars), none) => some(stars)
+      (none, best) => best
+    }
 
   @moves.get_or_insert(river, []).push(move)
   if stars_won(replay(puzzle, @moves_on(river))) is some(stars) {
@@ -23,6 +48,10 @@ pub fn Logbook.record(edit self, river: Str, puzzle: Puzzle, move: Move) {
 
 pub fn Logbook.start_over(edit self, river: Str) {
   claim identical(@best_stars, old @best_stars)
+  claim @moves_on(river).is_empty()
+  claim every other: Text {
+    other == river or @moves.get(other) == (old @moves).get(other)
+  }
 
   _ = @moves.swap_remove(river)
 }

@@ -5,6 +5,10 @@ const winning_moves: List<Move> = [
   :check(1), :pencil(2, 0, :puffing), :check(2), :whisper(1, "matha"), :whisper(2, "pak"),
 ]
 
+pub fn with_stars(won: [(Text, Int)]) -> Logbook {
+  Logbook { best_stars: Map.of(won, entry => entry) }
+}
+
 fn Logbook.play(edit self, moves: [Move]) {
   for move in moves { @record("fork", two_messages(), move) }
 }

@@ -16,6 +16,14 @@ pub Move is Json
 
 // A move at a village that the river doesn't have is passed over.
 pub fn replay(puzzle: Puzzle, moves: [Move]) -> Game {
+  claim result.puzzle == puzzle
+
+  // The notebook has the words that were whispered, in order, and apart from evidence no others.
+  claim result.notes
+      .filter(note => note.purpose != :evidence)
+      .map(note => Move.whisper(note.village, note.said))
+    == moves.filter(move => move is :whisper(village, _) and puzzle.river.has(village))
+
   var game = Game(puzzle)
   for move in moves {
     match move {

@@ -1,3 +1,5 @@
+import ./logbook { with_stars }
+
 test "a river's name leads back to it" (id: RiverId) { expect RiverId.from_name(id.name()) == id }
 
 test "other names lead nowhere" {
@@ -6,10 +8,6 @@ test "other names lead nowhere" {
 
 test "the atlas is suggested in order, and then the day's river" {
   today = Date { year: 2027, month: 1, day: 8 }
-  var logbook = Logbook {}
-  logbook.best_stars["prattle"] = 0
-  logbook.best_stars["rumor"] = 3
-  expect suggest(logbook, today) == :mapped(:tattle)
-  for level in Level.all { logbook.best_stars[level.name] = 1 }
-  expect suggest(logbook, today) == :wild(20270108)
+  expect suggest(with_stars([("prattle", 0), ("rumor", 3)]), today) == :mapped(:tattle)
+  expect suggest(with_stars(Level.all.map(level => ("{level.name}", 1))), today) == :wild(20270108)
 }

@@ -1,5 +1,6 @@
 // The three stars that a river can earn.
-import ./game { Game }
+import ./game { Game, Note }
+import ./puzzle { Request }
 
 pub type Star = no_rejections | few_whispers | no_hints
 
@@ -8,8 +9,26 @@ pub fn whisper_allowance(game: Game) -> Int {
   2 * (game.puzzle.river.villages.sum(village => village.reach.size) + game.puzzle.requests.size)
 }
 
+spec fn delivers_all(notes: [Note], requests: [Request]) -> Bool {
+  every request in requests {
+    any note in notes { note.delivers(request) }
+  }
+}
+
 // The word that comes with a rejection is free, and so is any whisper after the game is won.
 pub fn whispers_used(game: Game) -> Int {
+  claim if not game.is_won() {
+    result == game.notes.count(note => note.purpose != :evidence)
+  }
+
+  // The count stops at the whisper that won.
+  claim every last in 0..game.notes.size {
+    if delivers_all(game.notes[..last + 1], game.puzzle.requests)
+        and not delivers_all(game.notes[..last], game.puzzle.requests) {
+      result == game.notes[..last + 1].count(note => note.purpose != :evidence)
+    }
+  }
+
   deliveries = game.puzzle.requests.filter_map(request => {
     game.notes.find_where(note => note.delivers(request))
   })
@@ -34,5 +53,14 @@ pub fn is_shining(game: Game, star: Star) -> Bool {
 
 // Returns none until the game is won.
 pub fn stars_won(game: Game) -> Int? {
+  spec stretches = game.puzzle.river.villages.sum(village => village.reach.size)
+  spec earned = [
+    game.rejections.size == 0,
+    game.hints.size == 0,
+    whispers_used(game) <= 2 * stretches + 2 * game.puzzle.requests.size,
+  ]
+  claim (result is not none) == game.is_won()
+  claim if result is some(stars) { stars == earned.count(is_earned => is_earned) }
+
   if game.is_won() { Star.all.count(star => is_shining(game, star)) } else { none }
 }
