@@ -11,6 +11,12 @@ test "the map has a sign for each village, and lights the way from the chosen on
   expect tab.texts(css(".sign[aria-pressed=true]")) == ["Natterby"] and tab.count(css(".lit")) == 2
 }
 
+test "the light follows the way through every village between" {
+  tab = open_tab("/?river=rumor")
+  tab.type("Village", "Nosey End")
+  expect tab.count(css(".current")) == 4 and tab.count(css(".lit")) == 3
+}
+
 test "each village's whispers are noted under it, newest first" {
   tab = open_tab("/")
   whisper(tab, "Chinwag", "hata")

@@ -60,12 +60,14 @@ test "a wild river's address gives a friend the same river" {
   expect friend.texts(css(".suspects li")) == tab.texts(css(".suspects li"))
 }
 
-test "today's river has the date for its number" {
+// At any hour, one of the two islands has a different date from UTC.
+test "today's river has the player's own date for its number" {
+  (zone, offset) = each(("UTC", 0h), ("Pacific/Kiritimati", 14h), ("Pacific/Pago_Pago", -11h))
   tab = open_blank_tab()
-  tab.set_time_zone("UTC")
+  tab.set_time_zone(zone)
   tab.visit("/")
   tab.click("Rivers")
   tab.click(css("nav b", text: "Today's river"))
-  digits = "{time.date(Clock.now())}".replace("-", "")
+  digits = "{time.date(Clock.now() + offset)}".replace("-", "")
   expect title(tab) == "Wild River {digits}"
 }

@@ -57,6 +57,20 @@ test "starting over keeps the river's stars, and leaves other rivers alone" {
   expect notes(tab) == ["bad → bat"]
 }
 
+test "going back while the question is open drops it, and wipes neither river" {
+  tab = open_tab("/")
+  whisper(tab, "Chinwag", "aha")
+  tab.click("Rivers")
+  tab.click(css("nav b", text: "The Tattle"))
+  whisper(tab, "Much Ado", "oho")
+  tab.click("Start over")
+  expect tab.is_visible("Wipe my notes")
+  tab.back()
+  expect not tab.is_visible("Wipe my notes") and notes(tab) == ["aha → aa"]
+  tab.forward()
+  expect notes(tab) == ["oho → oh"]
+}
+
 test "the river can be played when nothing can be saved" {
   tab = open_tab("/")
   tab.set_storage_full(true)

@@ -1,5 +1,5 @@
-import test_tabs { open_tab }
-import ./player { notes, whisper }
+import test_tabs { open_tab, wait }
+import ./player { notes, start_whisper, whisper }
 
 data MuteVoice {}
 
@@ -16,6 +16,16 @@ test "the mouth speaks what arrives, but only while its voice is on"
   tab.click("Voice")
   whisper(tab, "Chinwag", "oho")
   expect Voice.say.calls.map(call => call.args.word) == ["ello"]
+}
+
+test "the mouth speaks what the word's own village made of it, though the player has walked away"
+    with test_tabs, Voice = MuteVoice {} {
+  tab = open_tab("/")
+  tab.click("Voice")
+  start_whisper(tab, "Natterby", "hata")
+  tab.type("Village", "Earshot")
+  wait(2s)
+  expect Voice.say.calls.map(call => call.args.word) == ["ada"]
 }
 
 test "the browser's own voice can be used" with test_tabs {

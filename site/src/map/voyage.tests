@@ -1,5 +1,5 @@
 import test_tabs { css, open_tab, wait }
-import ../player { notes, start_whisper }
+import ../player { confirm, notes, start_whisper, whisper }
 
 with test_tabs
 
@@ -13,6 +13,34 @@ test "a word sinks out of sight, and isn't heard until it has reached the mouth"
   wait(800ms)
   expect tab.count(css(".drifter")) == 0 and notes(tab) == ["hata → ada"]
   expect tab.texts(css(".mouth .spelling")) == ["ada"]
+}
+
+test "a word stays hidden while its own reach is unconfirmed, wherever the player stands" {
+  tab = open_tab("/")
+  confirm(tab, "Chinwag to the sea", "drop h everywhere")
+  start_whisper(tab, "Natterby", "hata")
+  tab.type("Village", each("Natterby", "Chinwag"))
+  for _ in 0..3 {
+    wait(400ms)
+    expect tab.texts(css(".drifter")) == [""]
+  }
+}
+
+test "a word that can be watched keeps to its own course when the player walks away" {
+  tab = open_tab("/")
+  confirm(tab, "Chinwag to the sea", "drop h everywhere")
+  confirm(tab, "Natterby to Chinwag", "p t k → b d g between vowels")
+  start_whisper(tab, "Natterby", "hata")
+  tab.type("Village", "Earshot")
+  wait(700ms)
+  expect tab.texts(css(".drifter")) == ["hada"]
+}
+
+test "the mouth repeats the latest word, which may be as long as ten letters" {
+  tab = open_tab("/")
+  whisper(tab, "Chinwag", "aha")
+  whisper(tab, "Natterby", "hatapotaki")
+  expect tab.texts(css(".mouth .spelling")) == ["adabodagi"]
 }
 
 test "a word sets out from its village, and floats toward the mouth" {

@@ -22,6 +22,7 @@ test "the messages are asked for once the river is labeled, and an earlier whisp
 
 test "a garbled message is followed down the river, to show where it went wrong" {
   tab = labeled_tab()
+  whisper(tab, "Natterby", "water")
   whisper(tab, "Natterby", "hwater")
   expect tab.texts(css(".journey li"))
     == ["You whispered hwater", "p t k → b d g between vowels hwader", "drop h everywhere wader"]
@@ -56,6 +57,22 @@ test "hints work back from the sea to a word that can be whispered" {
   expect tab.is_disabled("Hint")
   whisper(tab, "Natterby", "wather")
   expect tab.is_visible("It arrived intact.")
+}
+
+test "on a longer river, each hint spells the word as it would reach that stretch" {
+  tab = open_tab("/?river=rumor")
+  confirm(tab, "Jawbridge to the sea", "s → h at the start")
+  confirm(tab, "Quipton to Jawbridge", "drop h everywhere")
+  confirm(tab, "Nosey End to Quipton", "drop consonant at the end")
+  confirm(tab, "Yarnwick to Quipton", "drop l n between vowels")
+  for _ in 0..4 { tab.click("Hint") }
+  expect tab.is_disabled("Hint")
+    and tab.texts(css(".clue")) == [
+      "Put “s → h at the start” to work for you.",
+      "Your word could reach that stretch as surry.",
+      "Put “drop consonant at the end” to work for you.",
+      "Your word could reach that stretch as surryt.",
+    ]
 }
 
 test "each message keeps its own hints, and so does each river" {

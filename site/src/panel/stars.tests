@@ -29,3 +29,17 @@ test "a wrong label and a hint each cost a star" {
   expect tab.texts(css(".stars .shining")) == ["2 of 10 whispers"]
   expect tab.count(css(".star-row .shining")) == 1
 }
+
+test "a whisper too many costs a star in this game, but not the best that the river has earned" {
+  tab = open_tab("/")
+  win_the_prattle(tab)
+  tab.click("Start over")
+  tab.click("Wipe my notes")
+  for _ in 0..9 { whisper(tab, "Chinwag", "aha") }
+  win_the_prattle(tab)
+  expect tab.texts(css(".stars li")) == ["No wrong labels", "11 of 10 whispers", "No hints"]
+  expect tab.texts(css(".stars .shining")) == ["No wrong labels", "No hints"]
+  expect tab.attribute(css(".finale .star-row"), "aria-label") == "2 of 3 stars"
+  tab.click("Rivers")
+  expect tab.attribute(css("nav .star-row"), "aria-label") == "3 of 3 stars"
+}

@@ -5,6 +5,14 @@ test "moves are made in order" {
   expect game.standing(0) == :confirmed and game.notes.map(note => note.heard) == ["fa"]
 }
 
+test "a move at a village or a stretch that the river doesn't have is passed over" {
+  moves: List<Move> = [
+    :whisper(3, "pah"), :whisper(-1, "pah"), :check(3), :hint(3),
+    :pencil(3, 0, :hushing), :pencil(1, 2, :hushing), :pencil(1, -1, :hushing),
+  ]
+  expect replay(two_messages(), moves) == Game(two_messages())
+}
+
 test "any list of moves can be replayed" (moves: List<Move>) {
   expect replay(two_messages(), moves).notes.size <= moves.size
 }
