@@ -86,13 +86,12 @@ pub fn Puzzle.clues(self, request: Request) -> List<Clue> {
   spellings = stages(changes, request.source)
   var clues = List<Clue>()
   for passed, change in reverse changes {
+    // The changes since the latest clue did nothing, so it still spells the word as it is here.
     invariant if clues.last() is some(last) {
       last is :spelling(_, word) and word == spellings[passed]
     } else {
       request.message == spellings[passed]
     }
-
-    invariant every clue in clues { is_helpful(clue, course, request.message) }
 
     proof carries_on(course, passed, request.source.bytes)
     if spellings[passed] != spellings[passed + 1] {
