@@ -19,21 +19,46 @@ It's written in Stet, whose pages are experimental. It has been tried only in Ch
 
 ### Proved
 
-These hold for every river and every list of moves, in calls that return.
+These hold for every river and every list of moves. They're about the files in site/src/rules, and only about calls that return: it isn't proved that nothing panics.
+
+**The river**
 
 - **Changes apply once each, in downstream order, to the letters that arrive.** A change judges each letter by the neighbors that it arrived with, and hands the next stretch exactly what it made. Every line in the notebook is what the river really does to that word.
-- **A rejected label comes with a word that exposes the difference.** The word can be typed, and at the mouth it comes out differently from what the rejected labels predict.
-- **Checking accepts the true labels and no others.** No river can be built unless every wrong labeling of each village's water can be exposed in that way.
-- **Every requested message is produced from a word that can really be typed.** Once the river is labeled, whispering that word delivers it.
-- No message counts until every label is confirmed, and nobody wins without having whispered words that the river turns into the messages.
-- Playing a river again never lowers its best stars.
+- A change alters a letter just when it's one of the change's sounds, in the place that its label names. What the letter turns into is only tested.
+
+**Labels**
+
+- **A rejected label comes with a word that exposes the difference.** The word can be typed, and at the mouth it comes out differently from what the rejected labels predict. The same wrong guess is never counted twice.
+- **Checking accepts the true labels and no others.**
+- Labels are checked from the sea upward. None is confirmed or rejected until the water below it is confirmed, and after that it doesn't have to wait.
+- No move undoes a confirmed label, or takes away a note, a rejection or a hint. Only starting over does.
+- What "your map" predicts follows every label on the way down, in order, and needs them all. If they're all true, it's what the mouth says. Comparing it with a note is done by the page.
+
+**Messages and hints**
+
+- **Every requested message is produced from a word that can really be typed.** Once the river is labeled, whispering that word delivers it, and so does any other that arrives the same from that village.
+- No message counts until every label is confirmed. A game is won just when the player has whispered a word for each message, at its village, that the river turns into it.
+- Each message has its own hints, and a hint is counted only if it shows something new. Every spelling in a hint would get the message through from that stretch. The last can be typed, and delivers the message.
+
+**Stars and saved games**
+
+- A won game gets each of the three stars, described below, whose condition it meets, and an unfinished one gets none. The word that comes with a rejection is free, and so is any whisper after the win.
+- Recording a move or starting over touches no other river, and never lowers a river's best stars.
+
+### Checked as a river is built
+
+A river is refused unless its true labels are on offer, and every wrong labeling of each village's water can be exposed by a word. A puzzle is refused unless it has at least one message and at most one for each village, none of them silent or the same as the word that it's made from.
+
+It's proved that these checks refuse just those, and that nothing can be built without passing them. That the rivers on offer do pass is only tested. One that didn't would panic when it was opened.
 
 ### Only tested
 
-- What each of the 26 changes does to one letter, and that its label says so. The claims and the code share that definition.
-- That the seven rivers are fair, and that the search for a wild river comes to an end, with English messages that can't just be whispered as they are.
-- The hints, the counting of stars, and the notebook's "fits your map".
-- Everything on the page: that it shows what the rules worked out, keeps a word hidden on unconfirmed water, survives reloads and a second tab, and fits a phone. The tests play every one of the seven rivers to its end. They check which word the voice is given, but nobody has listened to it.
+- That each of the 26 changes does what its label says. A test reads the label's text, and tries every word of up to three letters, which covers each letter with every pair of neighbors.
+- That the seven rivers pass the checks above, and that the search for a wild river comes to an end, with English messages that can't just be whispered as they are.
+- That an address keeps its river. Tests pin the villages, stretches, labels on offer and messages of the seven rivers and 134 wild ones, and open a game that the first version saved.
+- That hints come in order from the sea upward, and name only changes that help.
+- That a saved game's labels, checks and hints are replayed in order. For its whispers, that's proved.
+- Everything on the page: that it passes the rules the right village and river, shows what they worked out, keeps a word hidden on unconfirmed water, survives reloads and a second tab, and fits a phone. The tests play every one of the seven rivers to its end. They check which word the voice is given, but nobody has listened to it.
 
 ### Decided where the brief is silent
 
@@ -52,6 +77,6 @@ These hold for every river and every list of moves, in calls that return.
 | map/ | The river's layout, and the picture of it |
 | panel/ | The form, the labels, the notebook and the messages |
 
-A wild river is made from its number, so editing the changes, the test words or the vocabulary changes those rivers, under any games that were saved on them.
+A wild river is made from its number, so editing the changes, the test words or the vocabulary changes those rivers, under any games that were saved on them. rules/pinned.tests fails if one of its rivers changes.
 
 The page uses Stet's look, dialogs, tooltips and icons. It leaves out extra/data_table, since the notebook is a short list with nothing to sort; extra/zoomable, since the whole map fits a phone; extra/diff_view, which compares lines and words where this page compares letters; and widgets/menus, since a plain select does for the villages.
