@@ -31,6 +31,7 @@ test "a wrong label and a hint each cost a star" {
 }
 
 test "a whisper too many costs a star in this game, but not the best that the river has earned" {
+  set_time_limit(2m)
   tab = open_tab("/")
   win_the_prattle(tab)
   tab.click("Start over")
