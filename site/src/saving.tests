@@ -87,6 +87,22 @@ test "a logbook that can't be read is treated as empty" {
   expect notes(tab) == ["aha → aa"]
 }
 
+test "a label that only a later version knows costs no other river its game or its stars" {
+  tab = open_tab("/")
+  win_the_prattle(tab)
+  saved = tab.stored(:local, "logbook") else panic("nothing was saved")
+  later = saved.replace(`"moves":{`, `"moves":{"tattle":[{"pencil":[0,0,"lisping"]}],`)
+  expect later != saved
+  tab.store(:local, "logbook", later)
+  tab.visit("/?river=rumor")
+  whisper(tab, "Jawbridge", "sa")
+
+  tab.visit("/?river=prattle")
+  expect tab.texts(css(".phrase")) == ["“more water”"]
+  tab.click("Rivers")
+  expect tab.attribute(css("nav .star-row"), "aria-label") == "3 of 3 stars"
+}
+
 test "a reload picks up at the village that's next" {
   tab = open_tab("/")
   confirm(tab, "Chinwag to the sea", "drop h everywhere")
