@@ -12,7 +12,7 @@ import ./rules/river_id { RiverId, suggest }
 import ./rules/word { Word }
 import ./voice
 
-live saved = storage.slot("logbook", Logbook(), on.outside_change: land())
+live saved = storage.slot("logbook", Logbook(), from_text: Logbook.read, on.outside_change: land())
 pub live logbook = @saved.value
 
 pub var id: RiverId = addressed_river()

@@ -79,12 +79,12 @@ test "the river can be played when nothing can be saved" {
   expect notes(tab) == ["oho → oo", "aha → aa"]
 }
 
-test "a logbook that can't be read is treated as empty" {
+test "a logbook that can't be read at all is treated as empty, and its text is set aside" {
   tab = open_tab("/")
   tab.store(:local, "logbook", "\{\"moves\": 7}")
   tab.reload()
   whisper(tab, "Chinwag", "aha")
-  expect notes(tab) == ["aha → aa"]
+  expect notes(tab) == ["aha → aa"] and tab.stored(:local, "logbook.unread") == "\{\"moves\": 7}"
 }
 
 test "a label that only a later version knows costs no other river its game or its stars" {
@@ -96,6 +96,7 @@ test "a label that only a later version knows costs no other river its game or i
   tab.store(:local, "logbook", later)
   tab.visit("/?river=rumor")
   whisper(tab, "Jawbridge", "sa")
+  expect tab.stored(:local, "logbook.replaced") == later
 
   tab.visit("/?river=prattle")
   expect tab.texts(css(".phrase")) == ["“more water”"]

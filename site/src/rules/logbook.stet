@@ -1,5 +1,5 @@
 // What's kept between visits. Each river is filed under its name in the page's address.
-import json { Json }
+import json { Json, RawJson }
 import ./moves { Move, replay }
 import ./puzzle { Puzzle }
 import ./score { stars_won }
@@ -20,6 +20,28 @@ spec fn keeps_stars(before: Logbook, after: Logbook) -> Bool {
 pub Logbook is Json
 
 pub fn Logbook.new() -> Logbook { Logbook {} }
+
+// A saved logbook whose games and scores have yet to be read.
+data Outline is Json { moves: Map<Text, RawJson> = Map(), best_stars: Map<Text, RawJson> = Map() }
+
+// The next move saves this over the text, which a later version may have written. So a part that
+// can't be read is passed over by itself, and doesn't take the other rivers with it.
+pub fn Logbook.read(text: Str) -> Logbook? {
+  if json.try_decode<Logbook>(text) is some(whole) { return whole }
+
+  outline = try json.try_decode<Outline>(text)
+  var logbook = Logbook()
+  for river, game in outline.moves {
+    moves = json.try_decode<List<RawJson>>(game.text()) else continue
+    logbook.moves[river] = moves.filter_map(move => json.try_decode<Move>(move.text()))
+  }
+
+  for river, stars in outline.best_stars {
+    logbook.best_stars[river] = json.try_decode<Int>(stars.text()) else continue
+  }
+
+  logbook
+}
 
 pub fn Logbook.moves_on(self, river: Str) -> List<Move> { @moves.get(river) else [] }
 

@@ -1,3 +1,4 @@
+import json { Sample }
 import ./puzzle { two_messages }
 
 const winning_moves: List<Move> = [
@@ -33,4 +34,26 @@ test "a logbook reads back as it was written" {
   var logbook = Logbook {}
   logbook.play(winning_moves + [:pencil(0, 0, none), :hint(1)])
   expect json.decode<Logbook>(json.encode(logbook)) == logbook
+}
+
+fn encode_each(moves: [Move]) -> List<Text> { moves.map(move => json.encode(move)) }
+
+test "whatever stands for a move, a label, a word, a game or a score, the rest is still read" (
+  sample: Sample,
+  earlier: List<Move>,
+  later: List<Move>,
+) {
+  odd = json.encode(sample.tree())
+  odd_move = each(odd, "\{\"pencil\":[1,0,{odd}]}", "\{\"whisper\":[1,{odd}]}")
+  game = encode_each(earlier) + [odd_move] + encode_each(later)
+  saved = """
+    \{"moves": \{"7": {odd}, "tattle": [{game.join(",")}], "rumor": [\{"check": 0}]},
+    "best_stars": \{"7": {odd}, "tattle": 2, "rumor": 3}}
+    """
+
+  kept = Logbook.read(saved) else panic("the whole logbook was lost")
+  readable = [odd_move].filter_map(text => json.try_decode<Move>(text))
+  expect kept.moves_on("tattle") == earlier + readable + later
+  expect kept.moves_on("rumor") == [:check(0)]
+  expect kept.best_stars.get("tattle") == 2 and kept.best_stars.get("rumor") == 3
 }
