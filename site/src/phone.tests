@@ -1,6 +1,6 @@
 // The page on a small screen.
-import test_tabs { css, open_tab }
-import ./player { whisper }
+import test_tabs { BrowserTab, css, open_tab }
+import ./player { confirm, pencil, whisper }
 import ./playthrough { label_truly }
 import ./rules/atlas { Level }
 
@@ -13,4 +13,40 @@ test "a word that the river has lengthened stays on a phone's screen" {
   whisper(tab, "Tale End", "mwmwmwmwmw")
   expect tab.texts(css(".mouth .spelling")) == ["muwumuwumuwumuwumuw"]
   expect not tab.overflows_horizontally(css("html"))
+}
+
+fn words_off_screen(tab: BrowserTab, width: Int) -> List<Text> {
+  (words, boxes) = (tab.texts(css(".spelling")), tab.bounding_boxes(css(".spelling")))
+  var lost = List<Text>()
+  for i, box in boxes {
+    if box.x < 0.0 or box.x + box.width > F64(width) { lost.push(words[i]) }
+  }
+
+  lost
+}
+
+// Parley's way has all three of the changes that add a letter, and m and w are the widest letters.
+test "the longest word that a river can make is in view wherever it's shown" {
+  set_time_limit(2m)
+  width = each(320, 390, 820)
+  tab = open_tab("/?river=202")
+  tab.resize(width, 640)
+  pencil(tab, "Tidbit to the falls", "drop vowel at the end")
+  pencil(tab, "Tidbit falls to the sea", "consonant + a at the end")
+  tab.click("Check both labels")
+  confirm(tab, "Word End to Tidbit", "consonant + u before a consonant")
+  confirm(tab, "Quibble to Tidbit", "t k → s before e or i")
+  pencil(tab, "Parley to Word End", "s → r between vowels")
+  whisper(tab, "Parley", "smwmwmwmwm")
+  expect tab.texts(css(".mouth .spelling")) == ["esumuwumuwumuwumuwuma"]
+  expect tab.count(css(".remark .spelling")) == 1 and words_off_screen(tab, width) == []
+
+  tab.click(css(".slot"))
+  expect tab.count(css(".reminder .echo")) == 1 and words_off_screen(tab, width) == []
+  tab.click("s → es at the start")
+  tab.click("Check this label")
+
+  whisper(tab, "Parley", "smwmwmwmwm")
+  expect tab.count(css(".journey .spelling")) == 5 and words_off_screen(tab, width) == []
+  expect not tab.overflows_horizontally(css("html, .panel"))
 }
