@@ -48,5 +48,5 @@ test "the longest word that a river can make is in view wherever it's shown" {
 
   whisper(tab, "Parley", "smwmwmwmwm")
   expect tab.count(css(".journey .spelling")) == 5 and words_off_screen(tab, width) == []
-  expect not tab.overflows_horizontally(css("html, .panel"))
+  expect not tab.overflows_horizontally(css("html, .journey"))
 }

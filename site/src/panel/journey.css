@@ -3,12 +3,16 @@ ol { margin: 0 0 0 0.3rem; padding: 0; border-left: 4px solid var(--water); list
 li {
   position: relative;
   display: flex;
+  flex-wrap: wrap;
   align-items: baseline;
-  justify-content: space-between;
-  gap: 0.75rem;
+  justify-content: end;
+  gap: 0 0.75rem;
   margin: 0;
   padding: 0.15rem 0 0.15rem 0.9rem;
 }
+
+/* A word that would squeeze its label any further gets a line of its own. */
+li > :first-child { flex: 1 1 6rem }
 
 li::before {
   content: "";
@@ -23,4 +27,4 @@ li::before {
 }
 
 b { font: 700 1rem var(--font-heading) }
-li :global(.spelling) { font-size: 1.15rem }
+li :global(.spelling) { font-size: 1.15rem; overflow-wrap: anywhere }
