@@ -7,3 +7,10 @@ test "the help shows two changes in both orders, and then gets out of the way" w
   tab.click("To the river")
   expect tab.count(css("dialog")) == 0
 }
+
+test "on a small phone, the help opens at its first step" with test_tabs {
+  tab = open_tab("/")
+  tab.resize(320, 568)
+  tab.click("How to play")
+  expect tab.bounding_box(css("dialog li:first-child")).y > 0.0
+}
