@@ -50,3 +50,16 @@ test "the longest word that a river can make is in view wherever it's shown" {
   expect tab.count(css(".journey .spelling")) == 5 and words_off_screen(tab, width) == []
   expect not tab.overflows_horizontally(css("html, .journey"))
 }
+
+test "every dialog opens with its heading in view" {
+  (width, height) = each((320, 568), (844, 390))
+  tab = open_tab("/?river=hearsay")
+  tab.resize(width, height)
+  whisper(tab, "Last Word", "aha")
+  for opener in ["Rivers", "Start over", "How to play", "Last Word to the falls: no label"] {
+    tab.click(opener)
+    top = tab.bounding_box(css("dialog h2")).y
+    expect (opener, 0.0 < top < F64(height)) == (opener, true)
+    tab.press("escape")
+  }
+}
