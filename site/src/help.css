@@ -1,6 +1,7 @@
 .help { width: min(36rem, 100vw - 1.5rem); max-width: none; background: var(--paper) }
 
-h2 { font-size: 1.4rem }
+header { display: flex; align-items: start; justify-content: space-between; gap: 1rem }
+h2 { margin: 0; font-size: 1.4rem }
 b { font: 700 1.15em var(--font-heading) }
 p, ol { color: var(--foreground) }
 .orders p { margin: 0 }

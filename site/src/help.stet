@@ -1,4 +1,5 @@
 // The dialog that explains the game.
+import icons { Icon }
 import widgets/dialog { Dialog }
 import ./rules/change { Change }
 import ./rules/course { carry }
@@ -7,7 +8,13 @@ import ./spelling { Echo }
 
 pub view Help(on.close) {
   <Dialog class="help" aria-label="How to play" on.close={on.close()}>
-    <h2>"How to play"</h2>
+    // A dialog scrolls to its first control as it opens, so there has to be one at the top.
+    <header>
+      <h2>"How to play"</h2>
+      <button class="icon ghost" aria-label="Close" on.click={on.close()}>
+        <Icon name={icons.x}/>
+      </button>
+    </header>
     <ol>
       <li>
         <b>"Whisper. "</b>

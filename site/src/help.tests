@@ -13,4 +13,6 @@ test "on a small phone, the help opens at its first step" with test_tabs {
   tab.resize(320, 568)
   tab.click("How to play")
   expect tab.bounding_box(css("dialog li:first-child")).y > 0.0
+  tab.click("Close")
+  expect tab.count(css("dialog")) == 0
 }
