@@ -1,5 +1,5 @@
 // A river, with the messages that have to be sent down it.
-import ./change { Change }
+import ./change { Change, changed }
 import ./course { carried, carries_on, stages }
 import ./river { River }
 import ./word { Word }
@@ -68,6 +68,21 @@ spec fn is_helpful(clue: Clue, course: [Change], message: Str) -> Bool {
   }
 }
 
+// What the change that's named at `at` has to make: the message, or else the spelling before it.
+spec fn is_next_goal(letters: [u8], clues: [Clue], at: Int, message: Str) -> Bool {
+  if at == 0 { return letters == message.bytes }
+  clues.get(at - 1) is some(:spelling(_, goal)) and letters == goal.bytes
+}
+
+// A nudge is followed by a spelling that its change alters, and turns into what's needed next.
+spec fn is_step_upstream(clues: [Clue], at: Int, message: Str) -> Bool {
+  clues.get(at) is some(:nudge(change))
+    and clues.get(at + 1) is some(:spelling(same, spelling))
+    and same == change
+    and changed(change, spelling.bytes) != spelling.bytes
+    and is_next_goal(changed(change, spelling.bytes), clues, at, message)
+}
+
 // Works back from the sea, one change at a time. The last clue spells a word to whisper.
 pub fn Puzzle.clues(self, request: Request) -> List<Clue> {
   require @requests.has(request)
@@ -78,9 +93,11 @@ pub fn Puzzle.clues(self, request: Request) -> List<Clue> {
     and Word.of(word) is not none
     and @river.echo(request.village, word) == request.message.bytes
 
-  // No clue misleads. A nudge names a change on the way, and a spelling would get through from
-  // there.
+  // A nudge names a change on the way, and a spelling would get through from there.
   claim every clue in result { is_helpful(clue, course, request.message) }
+
+  // The clues come in pairs that lead back from the message, so none is idle or out of turn.
+  claim every at in 0..result.size { at % 2 == 1 or is_step_upstream(result, at, request.message) }
 
   changes = @river.course(request.village)
   spellings = stages(changes, request.source)
@@ -91,6 +108,11 @@ pub fn Puzzle.clues(self, request: Request) -> List<Clue> {
       last is :spelling(_, word) and word == spellings[passed]
     } else {
       request.message == spellings[passed]
+    }
+
+    invariant clues.size % 2 == 0
+    invariant every at in 0..clues.size {
+      at % 2 == 1 or is_step_upstream(clues, at, request.message)
     }
 
     proof carries_on(course, passed, request.source.bytes)
