@@ -127,7 +127,11 @@ pub spec fn changed(change: Change, letters: [u8]) -> [u8] {
   })
 }
 
+// The changes are defined only on the letters a to z.
+pub fn is_letters(text: Str) -> Bool { text.bytes.all(c => c is 'a'..='z') }
+
 pub fn Change.apply(self, arriving: Str) -> Text {
+  require is_letters(arriving)
   claim result.bytes == changed(self, arriving.bytes)
 
   var leaving = ""

@@ -1,5 +1,5 @@
 // A course is the changes that a word meets on its way to the sea, in downstream order.
-import ./change { Change, changed }
+import ./change { Change, changed, is_letters }
 import ./word { Word }
 
 // The first change gets the word itself, and each of the others gets just what the one before it
@@ -19,6 +19,7 @@ pub proof fn carries_on(course: [Change], done: Int, letters: [u8]) {
 
 // What reaches the end of the course.
 pub fn carry(course: [Change], said: Str) -> Text {
+  require is_letters(said)
   claim result.bytes == carried(course, said.bytes)
 
   var letters: Text = said
@@ -29,6 +30,7 @@ pub fn carry(course: [Change], said: Str) -> Text {
 
 // The word as it sets out, and then as it leaves each stretch.
 pub fn stages(course: [Change], said: Str) -> List<Text> {
+  require is_letters(said)
   claim result.size == course.size + 1
   claim every done in 0..=course.size { result[done].bytes == carried(course[..done], said.bytes) }
 

@@ -333,6 +333,8 @@ pub fn Game.predict(self, village: Int, said: Str) -> Text? {
 pub fn Game.clues_given(self, request: Request) -> List<Clue> {
   require @puzzle.requests.has(request)
 
+  claim never panics except ["deep recursion"]
+
   // A message shows one clue for each hint that was taken at its own village.
   spec taken = @hints.count(village => village == request.village)
   claim result == @puzzle.clues(request)[..min(taken, @puzzle.clues(request).size)]
@@ -344,6 +346,8 @@ pub fn Game.clues_given(self, request: Request) -> List<Clue> {
 
 pub fn Game.has_another_clue(self, request: Request) -> Bool {
   require @puzzle.requests.has(request)
+
+  claim never panics except ["deep recursion"]
 
   // The hints don't run out on a message that's wanted until they've spelled a word that delivers
   // it.

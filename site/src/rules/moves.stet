@@ -18,6 +18,10 @@ pub Move is Json
 pub fn replay(puzzle: Puzzle, moves: [Move]) -> Game {
   claim result.puzzle == puzzle
 
+  // Whatever was saved, a game comes of it. The recursion is one call for each village on the way.
+  claim never panics except ["deep recursion"]
+  claim terminates
+
   // The notebook has the words that were whispered, in order, and apart from evidence no others.
   claim result.notes
       .filter(note => note.purpose != :evidence)

@@ -43,6 +43,7 @@ pub spec fn changes_below(villages: [Village], at: Int) -> [Change] {
 fn list_changes_below(villages: [Village], at: Int) -> List<Change> {
   require flows_to_sea(villages) and 0 <= at < villages.size
   claim result == changes_below(villages, at)
+  decreases at
 
   next = villages[at].into else return []
   villages[next].reach + list_changes_below(villages, next)
