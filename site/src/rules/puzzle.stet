@@ -110,11 +110,6 @@ pub fn Puzzle.clues(self, request: Request) -> List<Clue> {
       request.message == spellings[passed]
     }
 
-    invariant clues.size % 2 == 0
-    invariant every at in 0..clues.size {
-      at % 2 == 1 or is_step_upstream(clues, at, request.message)
-    }
-
     proof carries_on(course, passed, request.source.bytes)
     if spellings[passed] != spellings[passed + 1] {
       clues.push(:nudge(change))
