@@ -15,11 +15,18 @@ It's written in Stet, whose pages are experimental. It has been tried only in Ch
     stet test           # runs the tests, of which the page's need Chromium
     stet release        # writes the site to site/dist
 
+## Open questions for the owner
+
+- **Should a wild river's address survive an edit to the vocabulary, the changes or the search?** Today one more word moves rivers under shared addresses and saved games, and only a test of 134 rivers stands in the way. A version in the address would let both go on, at the cost of keeping each old generator.
+- **Should "Rivers" list the wild rivers that were begun?** Their games are saved, and so is yesterday's, but only the address leads back to them.
+- **Is it enough to keep games in the browser's plain storage?** A browser that's killed can lose the last minute, and two tabs that save within milliseconds can lose a move. A logbook that can't be read at all is treated as empty, and the player isn't told. `storage.records` would mend the first, and confine the others to one river, but saved games would have to move.
+- **Should starting over be a way to three stars?** It wipes wrong labels and hints, and the river stays the same. The alternative is to score only the first game.
+
 ## The rules that it keeps
 
 ### Proved
 
-These hold for every river and every list of moves. They're about the files in site/src/rules, and only about calls that return: it isn't proved that nothing panics.
+These hold for every river and every list of moves. They're about the files in site/src/rules, and only about calls that return. Replaying a game and working out its hints are proved not to panic, given room on the stack for a call at each village. Nothing else is.
 
 **The river**
 
@@ -38,12 +45,12 @@ These hold for every river and every list of moves. They're about the files in s
 
 - **Every requested message is produced from a word that can really be typed.** Once the river is labeled, whispering that word delivers it, and so does any other that arrives the same from that village.
 - No message counts until every label is confirmed. A game is won just when the player has whispered a word for each message, at its village, that the river turns into it.
-- Each message has its own hints, and a hint is counted only if it shows something new. Every spelling in a hint would get the message through from that stretch. The last can be typed, and delivers the message.
+- Each message has its own hints, and a hint is counted only if it shows one more. They lead back from the message in pairs: a change on the way, and then a spelling that it turns into the message, or into the spelling before. Every spelling would get the message through from that stretch. The last can be typed, and delivers the message.
 
 **Stars and saved games**
 
 - A won game gets each of the three stars, described below, whose condition it meets, and an unfinished one gets none. The word that comes with a rejection is free, and so is any whisper after the win.
-- Recording a move or starting over touches no other river, and never lowers a river's best stars.
+- Recording a move or starting over touches no other river, and never lowers a river's best stars. That's of the logbook as it was read, and reading it is only tested.
 
 ### Checked as a river is built
 
@@ -56,8 +63,8 @@ It's proved that these checks refuse just those, and that nothing can be built w
 - That each of the 26 changes does what its label says. A test reads the label's text, and tries every word of up to three letters, which covers each letter with every pair of neighbors.
 - That the seven rivers pass the checks above, and that the search for a wild river comes to an end, with English messages that can't just be whispered as they are.
 - That an address keeps its river. Tests pin the villages, stretches, labels on offer and messages of the seven rivers and 134 wild ones, and open a game that the first version saved.
-- That hints come in order from the sea upward, and name only changes that help.
 - That a saved game's labels, checks and hints are replayed in order. For its whispers, that's proved.
+- That a move, a game or a score that can't be read costs the player nothing else in the logbook. The next save leaves that part out, and the browser keeps the text that had it under `logbook.replaced`, or `logbook.unread` if none of it could be read.
 - Everything on the page: that it passes the rules the right village and river, shows what they worked out, keeps a word hidden on unconfirmed water, survives reloads and a second tab, and fits a phone. The tests play every one of the seven rivers to its end. They check which word the voice is given, but nobody has listened to it.
 
 ### Decided where the brief is silent
