@@ -15,12 +15,33 @@ It's written in Stet, whose pages are experimental. It has been tried only in Ch
     stet test           # runs the tests, of which the page's need Chromium
     stet release        # writes the site to site/dist
 
-## Open questions for the owner
+## Settled by the owner
 
-- **Should a wild river's address survive an edit to the vocabulary, the changes or the search?** Today one more word moves rivers under shared addresses and saved games, and only a test of 134 rivers stands in the way. A version in the address would let both go on, at the cost of keeping each old generator.
-- **Should "Rivers" list the wild rivers that were begun?** Their games are saved, and so is yesterday's, but only the address leads back to them.
-- **Is it enough to keep games in the browser's plain storage?** A browser that's killed can lose the last minute, and two tabs that save within milliseconds can lose a move. A logbook that can't be read at all is treated as empty, and the player isn't told. `storage.records` would mend the first, and confine the others to one river, but saved games would have to move.
-- **Should starting over be a way to three stars?** It wipes wrong labels and hints, and the river stays the same. The alternative is to score only the first game.
+- **An address keeps its river for good, without a version.** So no edit to the vocabulary, the changes, the test words or the search may move a river.
+- **"Rivers" stays as it is for now.** A wild river that was begun is saved, and so is yesterday's, but only its address leads back to it.
+- **Plain storage is enough.** A browser that's killed can lose the last minute, two tabs that save within milliseconds can lose a move, and a logbook that can't be read at all is treated as empty.
+- **Starting over may earn three stars,** though the river stays the same.
+
+## Help with labeling
+
+**Crossing off.** On any unconfirmed stretch, a label can be crossed off and restored. Each stretch has its own crosses. They're free, and aren't judged until a hint is asked for. Crossing off the penciled label rubs it out, and choosing a crossed-off label restores it.
+
+**What fits.** A labeling is a label on offer, or at a waterfall an ordered pair, which may be one label twice. It fits if, with the confirmed water below, it gives what was heard for every word in that village's notebook, including those that came with rejections. A label is ruled out for a stretch if no labeling that fits has it there.
+
+**Hints.** An unconfirmed village has a Hint button once the water below it is confirmed. A press does the first of these that applies, at that village alone:
+
+1. It restores every crossed-off label that isn't ruled out.
+2. It crosses off every label that is, and says how many labelings fit. Except at a waterfall, it shows for each the earliest word that rules it out, and what the mouth would have said.
+3. If several labelings fit, it puts a word in the box on which at least two of them disagree. On the seven rivers, five such words at most settle a village.
+4. It pencils in the one labeling that fits, and leaves the checking to the player.
+
+A press counts as a hint for the stars, unless it only repeats the word or labeling that the village was last given. A village's latest hint stays in view until its notebook grows or it's confirmed. These hints are separate from a message's. Crosses and hints survive a reload, and starting over clears them.
+
+These must always hold:
+
+- A hint never crosses off a true label or pencils a false one. From any state of the game, following the hints gets the river labeled, with no further rejection.
+- A hint uses only what the player could know: the labels on offer, the confirmed water, the village's notebook and its marks.
+- Crossing off never changes what's heard, what a check says of a labeling, or the stars.
 
 ## The rules that it keeps
 
@@ -73,6 +94,7 @@ It's proved that these checks refuse just those, and that nothing can be built w
 - A label can be penciled anywhere, but is checked only once the water below it is confirmed. Otherwise the word that comes with a rejection would depend on changes that the player doesn't know.
 - Nobody lives at a waterfall, so the stretches above and below one are checked together. A rejection doesn't say which of the two is wrong.
 - Any word that arrives as the message will do, if it's whispered at the village that was asked.
+- The bubble at the mouth repeats the latest whisper from any village, and names that village.
 - A river has three stars: for no wrong labels, for no hints, and for using at most two whispers for each stretch and each message.
 
 ## The code
