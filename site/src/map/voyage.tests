@@ -43,6 +43,19 @@ test "the mouth repeats the latest word, which may be as long as ten letters" {
   expect tab.texts(css(".mouth .spelling")) == ["adabodagi"]
 }
 
+test "the mouth names the village whose whisper it repeats, wherever the player stands" {
+  tab = open_tab("/")
+  whisper(tab, "Natterby", "hat")
+  tab.type("Village", "Chinwag")
+  expect tab.texts(css(".mouth")) == ["From Natterby comes at"]
+
+  // The word that comes with a rejection isn't a whisper.
+  confirm(tab, "Chinwag to the sea", "drop vowel at the end")
+  expect tab.texts(css(".mouth")) == ["From Natterby comes at"]
+  whisper(tab, "Earshot", "pata")
+  expect tab.texts(css(".mouth")) == ["From Earshot comes pat"]
+}
+
 test "a word sets out from its village, and floats toward the mouth" {
   tab = open_tab("/")
   start_whisper(tab, "Earshot", "pa")
