@@ -12,8 +12,11 @@ pub type Purpose = test | message | evidence
 pub data Note { village: Int, said: Word, heard: Text, purpose: Purpose }
 pub data Rejection { village: Int, labels: List<Change>, evidence: Evidence }
 
+// A label that's crossed off for one of a reach's stretches.
+pub data Cross { part: Int, label: Change }
+
 // What the player has written on a village's reach, with a label or a blank for each stretch.
-pub data Survey { labels: List<Change?>, is_confirmed: Bool = false }
+pub data Survey { labels: List<Change?>, crosses: List<Cross> = [], is_confirmed: Bool = false }
 
 pub type Game {
   pub readonly puzzle: Puzzle,
@@ -63,12 +66,13 @@ pub spec fn keeps_progress(before: Game, after: Game) -> Bool {
     and after.hints.starts_with(before.hints)
 }
 
-// Every label is from the phrasebook, and a confirmed one is true.
+// Every label is from the phrasebook and isn't crossed off, and a confirmed one is true.
 spec fn is_sound(survey: Survey, river: River, village: Int) -> Bool {
   reach = river.villages[village].reach
   survey.labels.size == reach.size and every part, label in survey.labels {
-    (if label is some(change) { river.phrasebook.has(change) })
-      and (if survey.is_confirmed { label == reach[part] })
+    (if label is some(change) {
+      river.phrasebook.has(change) and not survey.is_crossed(part, change)
+    }) and (if survey.is_confirmed { label == reach[part] })
   }
 }
 
@@ -84,7 +88,7 @@ pub fn Game.new(puzzle: Puzzle) -> Game {
   // A new game gives nothing away, and holds nothing against the player.
   claim result.puzzle == puzzle
   claim every survey in result.surveys {
-    every label in survey.labels { label is none }
+    survey.crosses.is_empty() and every label in survey.labels { label is none }
   }
 
   claim result.notes.is_empty() and result.rejections.is_empty() and result.hints.is_empty()
@@ -175,11 +179,29 @@ pub fn Game.whisper(edit self, village: Int, said: Word) {
   @notes.push(Note { village, said, heard: @puzzle.river.hear(village, said), purpose })
 }
 
+pub fn Survey.is_crossed(self, part: Int, label: Change) -> Bool {
+  @crosses.has(Cross { part, label })
+}
+
 spec fn Game.can_write(self, village: Int, part: Int, label: Change?) -> Bool {
   @surveys.get(village) is some(survey)
     and not survey.is_confirmed
     and 0 <= part < survey.labels.size
     and (if label is some(change) { @puzzle.river.phrasebook.has(change) })
+}
+
+fn Game.is_open(self, village: Int, part: Int) -> Bool {
+  @surveys.get(village) is some(survey)
+    and not survey.is_confirmed
+    and 0 <= part < survey.labels.size
+}
+
+// Nothing differs but what's penciled and crossed off at one village.
+spec fn is_only_marked(before: Game, after: Game, village: Int) -> Bool {
+  after == Game { ..before, surveys: after.surveys } and every at, survey in before.surveys {
+    after.surveys[at].is_confirmed == survey.is_confirmed
+      and (at == village or after.surveys[at] == survey)
+  }
 }
 
 // Writes a label on a stretch, or rubs it out. A confirmed label stays as it is.
@@ -191,13 +213,66 @@ pub fn Game.pencil(edit self, village: Int, part: Int, label: Change?) {
     }
   }
 
-  // Penciling is free.
-  claim @notes == old @notes and @rejections == old @rejections and @hints == old @hints
+  // Choosing a label restores it, and no other.
+  claim every at, survey in old @surveys {
+    every cross: Cross {
+      is_chosen = can_write and at == village and cross.part == part and label == cross.label
+      @surveys[at].crosses.has(cross) == (survey.crosses.has(cross) and not is_chosen)
+    }
+  }
 
-  survey = @surveys.get(village) else return
-  if survey.is_confirmed or not (0 <= part < survey.labels.size) { return }
-  if label is some(change) and not @puzzle.river.phrasebook.has(change) { return }
+  // Penciling is free.
+  claim is_only_marked(old self, self, village)
+
+  if not @is_open(village, part) { return }
+  if label is some(change) {
+    if not @puzzle.river.phrasebook.has(change) { return }
+    @restore(village, part, change)
+  }
+
   @surveys[village].labels[part] = label
+}
+
+// Crosses a label off for a stretch, and rubs it out if it's penciled there.
+pub fn Game.cross_off(edit self, village: Int, part: Int, label: Change) {
+  spec can_write = (old self).can_write(village, part, label)
+  claim every at, survey in old @surveys {
+    every cross: Cross {
+      is_new = can_write and at == village and cross == Cross { part, label }
+      @surveys[at].crosses.has(cross) == (survey.crosses.has(cross) or is_new)
+    }
+  }
+
+  claim every at, survey in old @surveys {
+    every i, was in survey.labels {
+      is_rubbed_out = can_write and at == village and i == part and was == label
+      @surveys[at].labels[i] == if is_rubbed_out { none } else { was }
+    }
+  }
+
+  // Crossing off is free, and leaves the river, the notebook and the verdicts alone.
+  claim is_only_marked(old self, self, village)
+
+  if not @is_open(village, part) or not @puzzle.river.phrasebook.has(label) { return }
+  edit survey = @surveys[village]
+  if survey.labels[part] == label { survey.labels[part] = none }
+  if not survey.is_crossed(part, label) { survey.crosses.push(Cross { part, label }) }
+}
+
+// Takes a cross away. A label that it rubbed out stays rubbed out.
+pub fn Game.restore(edit self, village: Int, part: Int, label: Change) {
+  spec can_write = (old self).can_write(village, part, none)
+  claim every at, survey in old @surveys {
+    @surveys[at].labels == survey.labels and every cross: Cross {
+      is_restored = can_write and at == village and cross == Cross { part, label }
+      @surveys[at].crosses.has(cross) == (survey.crosses.has(cross) and not is_restored)
+    }
+  }
+
+  claim is_only_marked(old self, self, village)
+
+  if not @is_open(village, part) { return }
+  @surveys[village].crosses.retain(cross => cross != Cross { part, label })
 }
 
 spec fn Survey.reads(self, labels: [Change]) -> Bool {

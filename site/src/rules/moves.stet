@@ -11,6 +11,8 @@ pub type Move =
   | pencil(village: Int, part: Int, label: Change?)
   | check(village: Int)
   | hint(village: Int)
+  | cross_off(village: Int, part: Int, label: Change)
+  | restore(village: Int, part: Int, label: Change)
 
 pub Move is Json
 
@@ -35,6 +37,8 @@ pub fn replay(puzzle: Puzzle, moves: [Move]) -> Game {
       :check(village) if game.puzzle.river.has(village) => game.check(village)
       :pencil(village, part, label) => game.pencil(village, part, label)
       :hint(village) => game.take_hint(village)
+      :cross_off(village, part, label) => game.cross_off(village, part, label)
+      :restore(village, part, label) => game.restore(village, part, label)
       else => continue
     }
   }
