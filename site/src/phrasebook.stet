@@ -47,16 +47,29 @@ view Reminder(village: Int) {
 }
 
 view Choice(stretch: Stretch, change: Change) {
+  live is_crossed = play.is_crossed(stretch, change)
   (example, history) = background(change)
 
-  <button
-    class="plain choice"
-    aria-label={describe(change)}
-    aria-pressed={play.label_of(stretch) == change}
-    on.click={play.pencil(stretch, change)}
-  >
-    <span><b>{formula(change)}</b>" {change.place.wording}"</span>
-    <Echo said={example} heard={change.apply(example)}/>
-    <small>{history}</small>
-  </button>
+  <div class="option" class.crossed={@is_crossed}>
+    <button
+      class="plain choice"
+      aria-label={describe(change)}
+      aria-description={if @is_crossed { "crossed off" }}
+      aria-pressed={play.label_of(stretch) == change}
+      on.click={play.pencil(stretch, change)}
+    >
+      <span class="name"><b>{formula(change)}</b>" {change.place.wording}"</span>
+      <Echo said={example} heard={change.apply(example)}/>
+      <small>{history}</small>
+    </button>
+    <button
+      class="icon ghost cross"
+      aria-label="Cross off {describe(change)}"
+      aria-pressed={@is_crossed}
+      data-tip={if @is_crossed { "Restore" } else { "Cross off" }}
+      on.click={play.toggle_cross(stretch, change)}
+    >
+      <Icon name={if @is_crossed { icons.undo_2 } else { icons.strikethrough }}/>
+    </button>
+  </div>
 }

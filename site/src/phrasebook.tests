@@ -1,5 +1,5 @@
 import test_tabs { css, open_tab }
-import ./player { pencil, tags, whisper }
+import ./player { crosses, pencil, tags, toggle_cross, whisper }
 
 with test_tabs
 
@@ -28,6 +28,24 @@ test "a label can be written, changed and rubbed out" {
   tab.click("Natterby to Chinwag: e o → i u everywhere")
   tab.click("Rub out the label")
   expect tags(tab) == ["?", "?", "?"]
+}
+
+test "the phrasebook shows its own stretch's crosses, and stays open while more are made" {
+  tab = open_tab("/?river=chatter")
+  tab.type("Village", "Loose Lip")
+  toggle_cross(tab, "l → r between vowels", part: 0)
+  toggle_cross(tab, "drop consonant at the end", part: 1)
+  pencil(tab, "Loose Lip falls to Gabbleton", "drop vowel at the end")
+  tab.click("Loose Lip falls to Gabbleton: drop vowel at the end")
+  expect tab.texts(css(".crossed .name")) == ["drop consonant at the end"]
+
+  tab.click("Cross off drop vowel at the end")
+  tab.click("Cross off drop consonant at the end")
+  expect tab.texts(css(".crossed .name")) == ["drop vowel at the end"]
+  expect tab.count(css(".choice[aria-pressed=true]")) == 0
+  tab.press("escape")
+  expect crosses(tab, part: 0) == ["l → r between vowels"]
+  expect crosses(tab, part: 1) == ["drop vowel at the end"]
 }
 
 test "closing the phrasebook leaves the label alone" {

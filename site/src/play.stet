@@ -66,6 +66,10 @@ pub fn name_of(number: Int) -> Text { @river.villages[number].name }
 
 pub fn label_of(stretch: Stretch) -> Change? { @game.surveys[stretch.village].labels[stretch.part] }
 
+pub fn is_crossed(stretch: Stretch, label: Change) -> Bool {
+  @game.surveys[stretch.village].is_crossed(stretch.part, label)
+}
+
 pub fn go_to(number: Int) { @village = number }
 
 // Goes to a village, ready to type. A touch screen's keyboard would hide the map, so it isn't
@@ -86,6 +90,14 @@ pub fn close_phrasebook() { @labeling = none }
 pub fn pencil(stretch: Stretch, label: Change?) {
   make(:pencil(stretch.village, stretch.part, label))
   close_phrasebook()
+}
+
+pub fn toggle_cross(stretch: Stretch, label: Change) {
+  if is_crossed(stretch, label) {
+    make(:restore(stretch.village, stretch.part, label))
+  } else {
+    make(:cross_off(stretch.village, stretch.part, label))
+  }
 }
 
 // Confirming the last label takes the player to the first message.

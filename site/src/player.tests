@@ -22,6 +22,17 @@ pub fn pencil(tab: BrowserTab, stretch: Str, label: Str) {
   tab.click(label)
 }
 
+// Presses a label in the list, to cross it off or to restore it. `part` is 1 below a waterfall.
+pub fn toggle_cross(tab: BrowserTab, label: Str, part: Int = 0) {
+  tab.click(css("#suspects-{part} button", text: label))
+}
+
+pub fn crosses(tab: BrowserTab, part: Int = 0) -> List<Text> {
+  tab.texts(css("#suspects-{part} [aria-pressed=true]"))
+}
+
+pub fn stars(tab: BrowserTab) -> List<Text> { tab.texts(css(".stars li")) }
+
 pub fn tags(tab: BrowserTab) -> List<Text> { tab.texts(css(".tag")) }
 
 pub fn confirm(tab: BrowserTab, stretch: Str, label: Str) {
