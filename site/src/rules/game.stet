@@ -2,7 +2,7 @@
 import ./change { Change }
 import ./course { carried, carry }
 import ./puzzle { Clue, Puzzle, Request }
-import ./river { Evidence, River, is_on_offer, way_down }
+import ./river { Evidence, River, changes_below, is_on_offer, way_down }
 import ./word { Word }
 
 // A whisper is a test until every label is confirmed, and a message afterward. Evidence is the word
@@ -457,4 +457,29 @@ pub fn Game.take_hint(edit self, village: Int) {
   if @puzzle.requests.any(request => request.village == village and @has_another_clue(request)) {
     @hints.push(village)
   }
+}
+
+pub fn Game.notebook(self, village: Int) -> List<Note> {
+  @notes.filter(note => note.village == village)
+}
+
+// Whether the village has a hint about its labels to give.
+pub fn Game.can_be_hinted(self, village: Int) -> Bool {
+  require @puzzle.river.has(village)
+  claim result
+    == (not @surveys[village].is_confirmed and is_confirmed_below(@puzzle.river, @surveys, village))
+
+  @standing(village) is not (:confirmed | :waiting_for(_))
+}
+
+// The player's own labels, from the end of a village's reach to the sea.
+pub fn Game.confirmed_below(self, village: Int) -> List<Change> {
+  require @puzzle.river.has(village)
+  proved require is_confirmed_below(@puzzle.river, @surveys, village)
+  claim result == changes_below(@puzzle.river.villages, village)
+  decreases village
+
+  next = @puzzle.river.villages[village].into else return []
+  labels = @surveys[next].filled_labels() else panic("a confirmed stretch is blank")
+  labels + @confirmed_below(next)
 }
