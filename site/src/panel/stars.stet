@@ -2,10 +2,10 @@
 import icons { Icon }
 import ../play
 import ../river_list { go_to_wild_river }
-import ../rules/score { Star, is_shining, stars_won, whisper_allowance, whispers_used }
+import ../rules/score { Star, hints_used, is_shining, stars_won, whisper_allowance, whispers_used }
 
 fn caption(star: Star) -> Text {
-  (rejections, hints) = (play.game.rejections.size, play.game.hints.size)
+  (rejections, hints) = (play.game.rejections.size, hints_used(play.game))
   match star {
     :no_rejections if rejections == 0 => "No wrong labels"
     :no_rejections => rejections.with_noun("wrong label", "wrong labels")

@@ -1,6 +1,8 @@
 // What a player has found out about one river, and the moves that find out more.
+import json { Json }
 import ./change { Change }
 import ./course { carried, carry }
+import ./label_hint { LabelHint }
 import ./puzzle { Clue, Puzzle, Request }
 import ./river { Evidence, River, changes_below, is_on_offer, way_down }
 import ./word { Word }
@@ -13,18 +15,22 @@ pub data Note { village: Int, said: Word, heard: Text, purpose: Purpose }
 pub data Rejection { village: Int, labels: List<Change>, evidence: Evidence }
 
 // A label that's crossed off for one of a reach's stretches.
-pub data Cross { part: Int, label: Change }
+pub data Cross is Json { part: Int, label: Change }
 
 // What the player has written on a village's reach, with a label or a blank for each stretch.
 pub data Survey { labels: List<Change?>, crosses: List<Cross> = [], is_confirmed: Bool = false }
+
+// A hint about a village's labels, which was given when its notebook had `notes_seen` words.
+pub data Advice { village: Int, hint: LabelHint, notes_seen: Int, is_repeat: Bool }
 
 pub type Game {
   pub readonly puzzle: Puzzle,
   pub readonly surveys: List<Survey>,
   pub readonly notes: List<Note> = [],
   pub readonly rejections: List<Rejection> = [],
-  // The village of each hint that was given.
+  // The village of each hint that was given about a message.
   pub readonly hints: List<Int> = [],
+  pub readonly advice: List<Advice> = [],
 }
   claim @surveys.size == @puzzle.river.villages.size
   claim every village, survey in @surveys { is_sound(survey, @puzzle.river, village) }
@@ -64,6 +70,7 @@ pub spec fn keeps_progress(before: Game, after: Game) -> Bool {
     and after.notes.starts_with(before.notes)
     and after.rejections.starts_with(before.rejections)
     and after.hints.starts_with(before.hints)
+    and after.advice.starts_with(before.advice)
 }
 
 // Every label is from the phrasebook and isn't crossed off, and a confirmed one is true.
@@ -92,6 +99,7 @@ pub fn Game.new(puzzle: Puzzle) -> Game {
   }
 
   claim result.notes.is_empty() and result.rejections.is_empty() and result.hints.is_empty()
+  claim result.advice.is_empty()
 
   surveys = puzzle.river.villages.map(village => {
     Survey { labels: List<Change?>.filled(village.reach.size, none) }
@@ -364,7 +372,7 @@ pub fn Game.check(edit self, village: Int) {
   }
 
   claim every other, survey in old @surveys { other == village or @surveys[other] == survey }
-  claim @hints == old @hints
+  claim @hints == old @hints and @advice == old @advice
 
   :ready(labels) = @standing(village) else return
   if @puzzle.river.judge(village, labels) is some(evidence) {
@@ -482,4 +490,39 @@ pub fn Game.confirmed_below(self, village: Int) -> List<Change> {
   next = @puzzle.river.villages[village].into else return []
   labels = @surveys[next].filled_labels() else panic("a confirmed stretch is blank")
   labels + @confirmed_below(next)
+}
+
+// Does what a hint says. It comes from a saved game, so one that would mislead is passed over.
+pub fn Game.take_label_hint(edit self, village: Int, hint: LabelHint) {
+  require @puzzle.river.has(village)
+
+  if not @can_be_hinted(village) or not hint.is_true_to(@puzzle.river.villages[village].reach) {
+    return
+  }
+
+  match hint {
+    :restore(crosses) => for cross in crosses { @restore(village, cross.part, cross.label) }
+    :cross_off(rulings, _) => for ruling in rulings {
+      @cross_off(village, ruling.cross.part, ruling.cross.label)
+    }
+    :whisper(_) => {}
+    :pencil(labels) => for part, label in labels { @pencil(village, part, label) }
+  }
+
+  is_repeat = @last_suggestion(village) == hint
+  @advice.push(Advice { village, hint, notes_seen: @notebook(village).size, is_repeat })
+}
+
+// The word or labeling that a village was last given, whatever hints it has had since.
+fn Game.last_suggestion(self, village: Int) -> LabelHint? {
+  @advice.last_where(given => given.village == village and given.hint is :whisper(_) | :pencil(_))?.hint
+}
+
+// A village's latest hint stays in view until its notebook grows or it's confirmed.
+pub fn Game.hint_in_view(self, village: Int) -> LabelHint? {
+  require @puzzle.river.has(village)
+
+  latest = try @advice.last_where(given => given.village == village)
+  if @surveys[village].is_confirmed or @notebook(village).size > latest.notes_seen { return none }
+  latest.hint
 }

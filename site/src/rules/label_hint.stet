@@ -1,4 +1,5 @@
 // The hints that help with labeling. A message has its own, which are the puzzle's clues.
+import json { Json }
 import ./change { Change }
 import ./deduction { Knowledge, Labeling }
 import ./game { Cross, Game, Survey }
@@ -7,13 +8,25 @@ import ./word { Word }
 
 // A cross that a hint makes. At a waterfall no one word need rule a label out, so there's no
 // evidence.
-pub data Ruling { cross: Cross, evidence: Evidence?, was_penciled: Bool }
+pub data Ruling is Json { cross: Cross, evidence: Evidence?, was_penciled: Bool }
 
 pub type LabelHint =
   | restore(List<Cross>)
   | cross_off(rulings: List<Ruling>, fitting: Int)
   | whisper(Word)
   | pencil(Labeling)
+
+pub LabelHint is Json
+
+// Whether the hint leaves the true labels uncrossed, and pencils no others.
+pub fn LabelHint.is_true_to(self, reach: [Change]) -> Bool {
+  match self {
+    :cross_off(rulings, _) =>
+      rulings.all(ruling => reach.get(ruling.cross.part) != ruling.cross.label)
+    :pencil(labels) => labels == reach
+    else => true
+  }
+}
 
 // Returns none unless the village is unconfirmed, and the water below it is confirmed.
 pub fn next_hint(game: Game, village: Int) -> LabelHint? {

@@ -2,6 +2,7 @@ import ./atlas { Level }
 
 import ./puzzle { Puzzle }
 import ./river { River, Village }
+import ./score { hints_used }
 
 fn new_game(level: Level) -> Game { Game(level.plan().puzzle()) }
 
@@ -88,4 +89,59 @@ test "rivers that have sounded the same so far give the same hints" {
 
   expect next_hint(games[0], 1) is some(:whisper(_))
   expect games.all(game => next_hint(game, 1) == next_hint(games[0], 1))
+}
+
+pub fn press_hint(edit game: Game, village: Int) -> LabelHint {
+  hint = next_hint(game, village) else panic("there's no hint to give")
+  game.take_label_hint(village, hint)
+  hint
+}
+
+test "a word is free when it's repeated, even after other hints or a whisper that told nothing" {
+  var game = new_game(:prattle)
+  word = press_hint(edit game, 0)
+  expect press_hint(edit game, 0) == word and hints_used(game) == 1
+  game.whisper(0, "mm")
+  expect press_hint(edit game, 0) is :cross_off(_, 5)
+  again = press_hint(edit game, 0)
+  count = hints_used(game)
+
+  game.whisper(0, "mm")
+  game.cross_off(0, 0, :hushing)
+  expect press_hint(edit game, 0) is :restore(_)
+  expect press_hint(edit game, 0) == again and hints_used(game) == count + 1
+}
+
+test "restoring and crossing off count every time, and a repeated labeling doesn't" {
+  var game = new_game(:prattle)
+  game.whisper(0, "ha")
+  for round in 1..=2 {
+    game.pencil(0, 0, :raising)
+    expect press_hint(edit game, 0) is :cross_off(_, 1)
+    expect press_hint(edit game, 0) == :pencil([:hushing]) and game.standing(0) is :ready(_)
+    expect hints_used(game) == 1 + round
+  }
+}
+
+test "the same word counts again at another village, and each village remembers its own" {
+  var game = new_game(:prattle)
+  game.guess(0, [:hushing])
+  for village in [1, 2, 1, 2] { expect press_hint(edit game, village) == :whisper("peta") }
+  expect hints_used(game) == 2 and game.hints.is_empty()
+}
+
+test "a hint stays in view until its own village's notebook grows, or the village is confirmed" {
+  var game = new_game(:prattle)
+  hint = press_hint(edit game, 0)
+  game.whisper(1, "pata")
+  game.cross_off(0, 0, :raising)
+  game.pencil(0, 0, :clipping)
+  expect game.hint_in_view(0) == hint and game.hint_in_view(1) is none
+  match each("whisper", "rejection", "confirmation") {
+    "whisper" => game.whisper(0, "pata")
+    "rejection" => game.check(0)
+    else => game.guess(0, [:hushing])
+  }
+
+  expect game.hint_in_view(0) is none
 }

@@ -1,5 +1,6 @@
 // What's kept between visits. Each river is filed under its name in the page's address.
 import json { Json, RawJson }
+import ./label_hint { next_hint }
 import ./moves { Move, replay }
 import ./puzzle { Puzzle }
 import ./score { stars_won }
@@ -66,6 +67,14 @@ pub fn Logbook.record(edit self, river: Str, puzzle: Puzzle, move: Move) {
   if stars_won(replay(puzzle, @moves_on(river))) is some(stars) {
     @best_stars[river] = max(stars, @best_stars.get(river) else stars)
   }
+}
+
+// The hint is worked out from the game that it's added to, which another tab may have moved on.
+pub fn Logbook.record_label_hint(edit self, river: Str, puzzle: Puzzle, village: Int) {
+  require puzzle.river.has(village)
+
+  hint = next_hint(replay(puzzle, @moves_on(river)), village) else return
+  @record(river, puzzle, :label_hint(village, hint))
 }
 
 pub fn Logbook.start_over(edit self, river: Str) {

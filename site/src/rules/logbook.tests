@@ -36,6 +36,21 @@ test "a logbook reads back as it was written" {
   expect json.decode<Logbook>(json.encode(logbook)) == logbook
 }
 
+test "every kind of hint about labels reads back as it was given" {
+  var logbook = Logbook {}
+  logbook.play([:cross_off(0, 0, :hushing), :pencil(0, 0, :clipping)])
+  for word in ["ata", "hop"] {
+    for _ in 0..2 { logbook.record_label_hint("fork", two_messages(), 0) }
+    logbook.play([:whisper(0, word)])
+  }
+
+  for village in [0, 1, 0] { logbook.record_label_hint("fork", two_messages(), village) }
+  hints = replay(two_messages(), logbook.moves_on("fork")).advice.map(given => given.hint)
+  expect hints
+    is [:restore(_), :whisper(_), :cross_off(_, 2), :whisper(_), :cross_off(_, 1), :pencil(_)]
+  expect Logbook.read(json.encode(logbook)) == logbook
+}
+
 fn encode_each(moves: [Move]) -> List<Text> { moves.map(move => json.encode(move)) }
 
 test "whatever stands for a move, a label, a word, a game or a score, the rest is still read" (

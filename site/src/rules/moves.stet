@@ -3,6 +3,7 @@
 import json { Json }
 import ./change { Change }
 import ./game { Game }
+import ./label_hint { LabelHint }
 import ./puzzle { Puzzle }
 import ./word { Word }
 
@@ -13,6 +14,8 @@ pub type Move =
   | hint(village: Int)
   | cross_off(village: Int, part: Int, label: Change)
   | restore(village: Int, part: Int, label: Change)
+  // This has what the hint said, since working each one out again would slow every later move.
+  | label_hint(village: Int, hint: LabelHint)
 
 pub Move is Json
 
@@ -39,6 +42,8 @@ pub fn replay(puzzle: Puzzle, moves: [Move]) -> Game {
       :hint(village) => game.take_hint(village)
       :cross_off(village, part, label) => game.cross_off(village, part, label)
       :restore(village, part, label) => game.restore(village, part, label)
+      :label_hint(village, hint) if game.puzzle.river.has(village) =>
+        game.take_label_hint(village, hint)
       else => continue
     }
   }

@@ -1,3 +1,5 @@
+import ./game { Cross }
+import ./label_hint { Ruling }
 import ./puzzle { two_messages }
 
 test "moves are made in order" {
@@ -10,6 +12,7 @@ test "a move at a village or a stretch that the river doesn't have is passed ove
     :whisper(3, "pah"), :whisper(-1, "pah"), :check(3), :hint(3),
     :pencil(3, 0, :hushing), :pencil(1, 2, :hushing), :pencil(1, -1, :hushing),
     :cross_off(3, 0, :hushing), :cross_off(1, 2, :hushing), :restore(-1, 0, :hushing),
+    :label_hint(3, :whisper("pah")),
   ]
   expect replay(two_messages(), moves) == Game(two_messages())
 }
@@ -25,4 +28,23 @@ test "crosses are made and taken away in order" {
   ]
   crosses = replay(two_messages(), moves).surveys[1].crosses
   expect crosses.map(cross => (cross.part, cross.label)) == [(1, Change.hushing)]
+}
+
+test "a saved hint is passed over if it would mislead, or if its village has none to give" {
+  true_label = Ruling {
+    cross: Cross { part: 0, label: :hushing },
+    evidence: none,
+    was_penciled: false,
+  }
+
+  moves: List<Move> = [
+    :label_hint(0, :pencil([:clipping])),
+    :label_hint(0, :cross_off([true_label], 3)),
+    :label_hint(2, :pencil([:puffing])),
+  ]
+  expect replay(two_messages(), moves) == Game(two_messages())
+}
+
+test "a message's hint that was saved before the river was labeled still does nothing" {
+  expect replay(two_messages(), [:hint(0), :hint(1)]) == Game(two_messages())
 }

@@ -1,4 +1,5 @@
 // A river's villages, the stretches between them, and the judging of labels.
+import json { Json }
 import ./change { Change }
 import ./course { can_tell_apart, carried, carry, find_difference, tells_apart }
 import ./word { Word }
@@ -162,7 +163,7 @@ pub fn River.springs(self) -> List<Int> {
 }
 
 // A word for which the labels predict one thing, and the mouth says another.
-pub data Evidence { said: Word, predicted: Text, heard: Text }
+pub data Evidence is Json { said: Word, predicted: Text, heard: Text }
 
 // Returns none if the labels are right, and otherwise a word that shows that they aren't.
 pub fn River.judge(self, village: Int, labels: [Change]) -> Evidence? {

@@ -42,12 +42,17 @@ pub fn whispers_used(game: Game) -> Int {
   game.notes[..counted].count(note => note.purpose != :evidence)
 }
 
+// A hint about labels is free if it only repeats a word or a labeling.
+pub fn hints_used(game: Game) -> Int {
+  game.hints.size + game.advice.count(given => not given.is_repeat)
+}
+
 // Whether a star has been earned, or in an unfinished game still could be.
 pub fn is_shining(game: Game, star: Star) -> Bool {
   match star {
     :no_rejections => game.rejections.is_empty()
     :few_whispers => whispers_used(game) <= whisper_allowance(game)
-    :no_hints => game.hints.is_empty()
+    :no_hints => hints_used(game) == 0
   }
 }
 
@@ -56,7 +61,7 @@ pub fn stars_won(game: Game) -> Int? {
   spec stretches = game.puzzle.river.villages.sum(village => village.reach.size)
   spec earned = [
     game.rejections.size == 0,
-    game.hints.size == 0,
+    game.hints.size == 0 and every given in game.advice { given.is_repeat },
     whispers_used(game) <= 2 * stretches + 2 * game.puzzle.requests.size,
   ]
   claim (result is not none) == game.is_won()
