@@ -31,7 +31,7 @@ live moves_landed = min(@voyage?.earlier_moves else @history.size, @history.size
 
 // The village where the player is standing.
 pub var village = 0
-pub live notes_here = @game.notes.filter(note => note.village == @village)
+pub live notes_here = @game.notebook(@village)
 
 // The stretch that the phrasebook is open for.
 pub var labeling: Stretch? = none
@@ -107,6 +107,12 @@ pub fn check() {
 }
 
 pub fn ask_for_hint() { make(:hint(@village)) }
+
+pub fn ask_for_label_hint() {
+  land()
+  (name, played, asked) = (@river_name, @puzzle, @village)
+  @saved.change(it => it.record_label_hint(name, played, asked))
+}
 
 pub fn whisper(said: Word) {
   earlier_moves = @history.size

@@ -6,7 +6,7 @@ import ./notebook { Notebook }
 import ./stars { Finale, Stars }
 import ./survey { Survey }
 import ./suspects { Suspects }
-import ./whisper_form { WhisperForm }
+import ./whisper_form { Draft, WhisperForm }
 
 const errand_lesson = "Every stretch is labeled, and a ship is waiting for news. The river will garble whatever you send, so garble it first."
 const parting_words = "Stay and whisper for as long as you like. It won't cost you a star."
@@ -20,19 +20,35 @@ live lesson: Text = if play.game.is_won() {
 }
 
 pub view Panel() {
+  var draft = Draft {}
+  var offered: Text? = none
+
+  fn offer(word: Str) {
+    @draft = Draft { typed: word }
+    @offered = word
+  }
+
+  // Starting over leaves no hint behind, even in the box.
+  task drop_offer {
+    run while not play.has_begun
+
+    if @offered == @draft.typed { @draft = Draft {} }
+    @offered = none
+  }
+
   <div class="panel">
     <div class="title">
       <h2>{play.plan.title}</h2>
       <p>{@lesson}</p>
       <Stars/>
     </div>
-    <WhisperForm/>
+    <WhisperForm draft={edit @draft}/>
     if play.game.is_charted() {
       if play.game.is_won() { <Finale/> } else { <Errand/> }
       <Journey/>
       <Notebook/>
     } else {
-      <Survey/>
+      <Survey on.offer={offer(value)}/>
       <Notebook/>
       <Suspects/>
     }

@@ -2,10 +2,12 @@
 import icons { Icon }
 import ../play
 import ../rules/river { Evidence, Stretch }
+import ../rules/word { Word }
 import ../rules/wording { formula, name_stretch }
 import ../spelling { Spelling }
+import ./advice { Advice }
 
-pub view Survey() {
+pub view Survey(on.offer: Word) {
   live standing = play.game.standing(play.village)
   live stretch_count = play.river.villages[play.village].reach.size
 
@@ -29,6 +31,7 @@ pub view Survey() {
         :confirmed => <Confirmation/>
       }
     </div>
+    if play.game.can_be_hinted(play.village) { <Advice on.offer={on.offer(value)}/> }
   </section>
 }
 

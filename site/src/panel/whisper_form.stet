@@ -10,23 +10,22 @@ table advice(problem: Problem) -> Text {
   :too_long    => "That's too much of a mouthful. Keep it to {max_letters} letters."
 }
 
-pub view WhisperForm() {
-  var typed = ""
-  var problem: Problem? = none
+// What's in the box, and why it couldn't be whispered.
+pub data Draft { typed: Text = "", problem: Problem? = none }
 
+pub view WhisperForm(edit draft: Draft) {
   fn submit() {
-    said = word.read(@typed) catch e {
-      @problem = e
+    said = word.read(@draft.typed) catch e {
+      @draft.problem = e
       return
     }
 
     play.whisper(said)
-    @typed = ""
+    @draft.typed = ""
   }
 
   fn invent() {
-    @typed = make_up_word(Random.below(1_000_000))
-    @problem = none
+    @draft = Draft { typed: make_up_word(Random.below(1_000_000)) }
     Window.focus("word")
   }
 
@@ -44,13 +43,13 @@ pub view WhisperForm() {
         id="word"
         aria-label="Word"
         aria-describedby="word-advice"
-        aria-invalid={if @problem is not none { "true" }}
+        aria-invalid={if @draft.problem is not none { "true" }}
         placeholder="a made-up word"
         autocomplete="off"
         autocapitalize="none"
         spellcheck="false"
-        value={edit @typed}
-        on.input={@problem = none}
+        value={edit @draft.typed}
+        on.input={@draft.problem = none}
       />
       <button
         type="button"
@@ -64,7 +63,7 @@ pub view WhisperForm() {
       <button class="primary">"Whisper"</button>
     </div>
     <p id="word-advice" class="danger" role="alert">
-      if @problem is some(problem) { {advice(problem)} }
+      if @draft.problem is some(problem) { {advice(problem)} }
     </p>
   </form>
 }

@@ -515,7 +515,9 @@ pub fn Game.take_label_hint(edit self, village: Int, hint: LabelHint) {
 
 // The word or labeling that a village was last given, whatever hints it has had since.
 fn Game.last_suggestion(self, village: Int) -> LabelHint? {
-  @advice.last_where(given => given.village == village and given.hint is :whisper(_) | :pencil(_))?.hint
+  @advice.last_where(
+    given => given.village == village and given.hint is :whisper(_) | :pencil(_)
+  )?.hint
 }
 
 // A village's latest hint stays in view until its notebook grows or it's confirmed.

@@ -54,7 +54,9 @@ pub table background(change: Change) -> (Str, Str) {
 }
 
 // Names one of the two stretches at a waterfall.
-pub fn name_side(part: Int) -> Str { if part == 0 { "Above the falls" } else { "Below the falls" } }
+pub fn name_side(part: Int) -> Str {
+  if part == 0 { "Above the falls" } else { "Below the falls" }
+}
 
 // Names a stretch by its two ends, as in "Chinwag to the sea".
 pub fn name_stretch(river: River, stretch: Stretch) -> Text {
