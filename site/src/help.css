@@ -5,7 +5,8 @@ h2 { margin: 0; font-size: 1.4rem }
 b { font: 700 1.15em var(--font-heading) }
 p, ol { color: var(--foreground) }
 .orders p { margin: 0 }
-li + li { margin-top: 0.5rem }
+.helps p { margin: 0 }
+li + li, .helps p + p { margin-top: 0.5rem }
 
 .orders { display: grid; grid-template-columns: repeat(auto-fit, minmax(14rem, 1fr)); gap: 0.5rem }
 .orders p { display: grid; padding: 0.6rem 0.75rem; border: 1px solid var(--border); border-radius: var(--radius); background: var(--card); font-size: 1.25rem }

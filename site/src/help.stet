@@ -37,6 +37,20 @@ pub view Help(on.close) {
       <Order first={:softening} second={:clipping}/>
       <Order first={:clipping} second={:softening}/>
     </div>
+    <div class="helps">
+      <p>
+        <b>"Cross off. "</b>
+        "Press a label in the list to cross it off for that stretch, and again to restore it. Each "
+        "side of a waterfall has its own list. It's free, and nobody judges it unless you ask for a hint."
+      </p>
+      <p>
+        <b>"Hint. "</b>
+        "Once the water below a village is confirmed, Hint takes the next step from that village's "
+        "notebook. It restores labels that could still be right, crosses off those that can't, offers "
+        "a word to whisper, or pencils in the only answer left. Taking any costs one of your three "
+        "stars. Asking again for the same word or answer isn't counted."
+      </p>
+    </div>
     <footer><button class="primary" on.click={on.close()}>"To the river"</button></footer>
   </Dialog>
 }

@@ -8,6 +8,12 @@ test "the help shows two changes in both orders, and then gets out of the way" w
   expect tab.count(css("dialog")) == 0
 }
 
+test "the help explains crossing off and hints" with test_tabs {
+  tab = open_tab("/")
+  tab.click("How to play")
+  expect tab.texts(css(".helps b")) == ["Cross off.", "Hint."]
+}
+
 test "on a small phone, the help opens at its first step" with test_tabs {
   tab = open_tab("/")
   tab.resize(320, 568)

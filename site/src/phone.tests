@@ -41,6 +41,9 @@ test "the longest word that a river can make is in view wherever it's shown" {
   expect tab.texts(css(".mouth .spelling")) == ["esumuwumuwumuwumuwuma"]
   expect tab.count(css(".remark .spelling")) == 1 and words_off_screen(tab, width) == []
 
+  tab.click("Hint")
+  expect tab.count(css(".hint .spelling")) == 22 and words_off_screen(tab, width) == []
+
   tab.click(css(".slot"))
   expect tab.count(css(".reminder .echo")) == 1 and words_off_screen(tab, width) == []
   tab.click("s → es at the start")
@@ -49,6 +52,25 @@ test "the longest word that a river can make is in view wherever it's shown" {
   whisper(tab, "Parley", "smwmwmwmwm")
   expect tab.count(css(".journey .spelling")) == 5 and words_off_screen(tab, width) == []
   expect not tab.overflows_horizontally(css("html, .journey"))
+}
+
+test "a waterfall's crosses, hints and phrasebook fit the narrowest phones, and so does the help" {
+  set_time_limit(2m)
+  tab = open_tab("/?river=hearsay")
+  tab.resize(320, 568)
+  whisper(tab, "Last Word", "sandalep")
+  for _ in 0..2 {
+    tab.click("Hint")
+    expect not tab.overflows_horizontally(css("html, .hint, .suspects"))
+  }
+
+  (map, bubble) = (tab.bounding_box(css(".landscape")), tab.bounding_box(css(".mouth")))
+  expect bubble.y + bubble.height <= map.y + map.height
+  for opener in ["Last Word to the falls: no label", "How to play"] {
+    tab.click(opener)
+    expect not tab.overflows_horizontally(css("dialog"))
+    tab.press("escape")
+  }
 }
 
 test "every dialog opens with its heading in view" {

@@ -4,6 +4,7 @@
 .hint:empty { margin-top: -0.5rem }
 .hint :global(.spelling) { font-size: 1.05rem; overflow-wrap: anywhere }
 p { margin: 0 }
+strong { white-space: nowrap }
 
 ul { display: grid; gap: 0.15rem; margin: 0; padding: 0; list-style: none }
 li { display: flex; flex-wrap: wrap; align-items: baseline; gap: 0 0.4rem; margin: 0 }
