@@ -24,21 +24,39 @@ pub fn Knowledge.suppose(self, labeling: [Change], said: Word) -> Text {
   carry(labeling + @below, said)
 }
 
+spec fn Knowledge.is_labeling(self, labeling: [Change]) -> Bool {
+  labeling.size == @stretches and every label in labeling { @on_offer.has(label) }
+}
+
 pub spec fn Knowledge.fits(self, labeling: [Change]) -> Bool {
-  labeling.size == @stretches
-    and (every label in labeling { @on_offer.has(label) })
-    and every note in @notes {
-      carried(labeling + @below, note.said.bytes) == note.heard.bytes
-    }
+  @is_labeling(labeling) and every note in @notes {
+    carried(labeling + @below, note.said.bytes) == note.heard.bytes
+  }
+}
+
+pub spec fn Knowledge.rules_out(self, part: Int, label: Change) -> Bool {
+  every labeling: Labeling { not @fits(labeling) or labeling[part] != label }
 }
 
 fn Knowledge.labelings(self) -> List<Labeling> {
+  claim every labeling: Labeling { result.has(labeling) == @is_labeling(labeling) }
+
+  prove every labeling: Labeling {
+    if @is_labeling(labeling) {
+      labeling == if @stretches == 1 { [labeling[0]] } else { [labeling[0], labeling[1]] }
+    }
+  }
+
   if @stretches == 1 { return @on_offer.map(label => [label]) }
   @on_offer.flat_map(first => @on_offer.map(second => [first, second]))
 }
 
 // The earliest note that the labeling doesn't explain.
 pub fn Knowledge.first_clash(self, labeling: [Change]) -> Note? {
+  claim (result is none) == every note in @notes {
+    carried(labeling + @below, note.said.bytes) == note.heard.bytes
+  }
+
   @notes.first_where(note => @suppose(labeling, note.said) != note.heard)
 }
 
@@ -65,9 +83,14 @@ pub fn Knowledge.best_word(self, labelings: [Labeling]) -> Word? {
     .min_by(word => @confusion(labelings, word))
 }
 
-// How many ordered pairs of labelings would sound the same on this word.
+// How many pairs of labelings would sound the same on this word.
 fn Knowledge.confusion(self, labelings: [Labeling], word: Word) -> Int {
-  var alike = Map<Text, Int>()
-  for labeling in labelings { alike.get_or_insert(@suppose(labeling, word), 0) += 1 }
-  alike.values().sum(count => count * count)
+  var counts = Map<Text, Int>(), pairs = 0
+  for labeling in labelings {
+    edit alike = counts.get_or_insert(@suppose(labeling, word), 0)
+    pairs += alike
+    alike += 1
+  }
+
+  pairs
 }

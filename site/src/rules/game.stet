@@ -34,6 +34,10 @@ pub type Game {
 }
   claim @surveys.size == @puzzle.river.villages.size
   claim every village, survey in @surveys { is_sound(survey, @puzzle.river, village) }
+  // Every cross is on a stretch that the reach has.
+  claim every survey in @surveys {
+    every cross in survey.crosses { 0 <= cross.part < survey.labels.size }
+  }
   // The notebook never lies.
   claim every note in @notes {
     @puzzle.river.has(note.village)
@@ -495,18 +499,66 @@ pub fn Game.confirmed_below(self, village: Int) -> List<Change> {
 // Does what a hint says. It comes from a saved game, so one that would mislead is passed over.
 pub fn Game.take_label_hint(edit self, village: Int, hint: LabelHint) {
   require @puzzle.river.has(village)
+  spec is_taken =
+    old @can_be_hinted(village) and hint.is_true_to((old @puzzle).river.villages[village].reach)
+  claim if is_taken { @hint_in_view(village) == hint } else { self == old self }
+
+  // It marks that village alone, and neither whispers, checks nor touches a message's hints.
+  claim is_only_marked(Game { ..old self, advice: @advice }, self, village)
+
+  // Whatever was saved, it never crosses off a true label or pencils a false one.
+  claim every part, truth in @puzzle.river.villages[village].reach {
+    (was, now) = (old @surveys[village], @surveys[village])
+    (if now.is_crossed(part, truth) { was.is_crossed(part, truth) })
+      and (now.labels[part] == was.labels[part]
+        or now.labels[part] is none
+        or now.labels[part] == truth)
+  }
+
+  // It makes or takes away just the crosses that it names.
+  claim if is_taken and hint is :restore(crosses) {
+    every cross: Cross {
+      @surveys[village].crosses.has(cross)
+        == ((old @surveys)[village].crosses.has(cross) and not crosses.has(cross))
+    }
+  }
+
+  claim if is_taken and hint is :cross_off(rulings, _) {
+    every cross: Cross {
+      is_named = rulings.any(ruling => ruling.cross == cross)
+        and (old self).can_write(village, cross.part, cross.label)
+      @surveys[village].crosses.has(cross)
+        == ((old @surveys)[village].crosses.has(cross) or is_named)
+    }
+  }
+
+  // Checking what it has penciled confirms it.
+  claim if is_taken and hint is :pencil(_) {
+    @standing(village) == :ready(@puzzle.river.villages[village].reach)
+  }
 
   if not @can_be_hinted(village) or not hint.is_true_to(@puzzle.river.villages[village].reach) {
     return
   }
 
   match hint {
-    :restore(crosses) => for cross in crosses { @restore(village, cross.part, cross.label) }
+    :restore(crosses) => for done, cross in crosses {
+      invariant every other: Cross {
+        @surveys[village].crosses.has(other)
+          == ((old @surveys)[village].crosses.has(other) and not crosses[..done].has(other))
+      }
+
+      @restore(village, cross.part, cross.label)
+    }
     :cross_off(rulings, _) => for ruling in rulings {
       @cross_off(village, ruling.cross.part, ruling.cross.label)
     }
     :whisper(_) => {}
-    :pencil(labels) => for part, label in labels { @pencil(village, part, label) }
+    :pencil(labels) => for part, label in labels {
+      invariant every done in 0..part { @surveys[village].labels[done] == labels[done] }
+
+      @pencil(village, part, label)
+    }
   }
 
   is_repeat = @last_suggestion(village) == hint

@@ -64,7 +64,7 @@ spec fn is_fair(villages: [Village], at: Int, phrasebook: [Change]) -> Bool {
   }
 }
 
-spec fn is_true_or_exposed(labels: [Change], reach: [Change], below: [Change]) -> Bool {
+pub spec fn is_true_or_exposed(labels: [Change], reach: [Change], below: [Change]) -> Bool {
   labels == reach or can_tell_apart(labels + below, reach + below)
 }
 
@@ -162,6 +162,20 @@ pub fn River.springs(self) -> List<Int> {
     .sorted_by(spring => @route(spring).reversed())
 }
 
+pub proof fn River.exposes(self, village: Int, labels: [Change]) {
+  require @has(village)
+
+  spec reach = @villages[village].reach
+  claim if is_on_offer(labels, reach, @phrasebook) {
+    is_true_or_exposed(labels, reach, changes_below(@villages, village))
+  }
+
+  // Fairness speaks of a first and a second label, which for one stretch may be the same.
+  if is_on_offer(labels, reach, @phrasebook) {
+    prove labels == [labels[0], labels[labels.size - 1]][..reach.size]
+  }
+}
+
 // A word for which the labels predict one thing, and the mouth says another.
 pub data Evidence is Json { said: Word, predicted: Text, heard: Text }
 
@@ -176,10 +190,7 @@ pub fn River.judge(self, village: Int, labels: [Change]) -> Evidence? {
       and evidence.predicted != evidence.heard
   }
 
-  // Fairness speaks of a first and a second label, which for one stretch may be the same.
-  spec reach = @villages[village].reach
-  prove labels == [labels[0], labels[labels.size - 1]][..reach.size]
-  prove is_true_or_exposed(labels, reach, changes_below(@villages, village))
+  proof @exposes(village, labels)
 
   supposed = labels + list_changes_below(@villages, village)
   said = try find_difference(supposed, @course(village))
