@@ -542,14 +542,7 @@ pub fn Game.take_label_hint(edit self, village: Int, hint: LabelHint) {
   }
 
   match hint {
-    :restore(crosses) => for done, cross in crosses {
-      invariant every other: Cross {
-        @surveys[village].crosses.has(other)
-          == ((old @surveys)[village].crosses.has(other) and not crosses[..done].has(other))
-      }
-
-      @restore(village, cross.part, cross.label)
-    }
+    :restore(crosses) => for cross in crosses { @restore(village, cross.part, cross.label) }
     :cross_off(rulings, _) => for ruling in rulings {
       @cross_off(village, ruling.cross.part, ruling.cross.label)
     }
