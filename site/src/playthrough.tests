@@ -1,5 +1,5 @@
 // Whole games, played through the page.
-import test_tabs { BrowserTab, css, open_tab }
+import test_tabs { BrowserTab, css, open_tab, wait }
 import ./player { confirm, pencil, whisper }
 import ./rules/atlas { Level }
 import ./rules/river { River, Stretch }
@@ -31,6 +31,26 @@ test "every river of the atlas can be won on a phone, and so can a wild one" {
   }
 
   expect tab.attribute(css(".finale .star-row"), "aria-label") == "3 of 3 stars"
+}
+
+test "a player who only does as the hints say labels a river, with no wrong label" {
+  set_time_limit(2m)
+  tab = open_tab("/?river=chatter")
+  tab.set_frame_rate(4)
+  for village in ["Gabbleton", "Loose Lip", "Tidings"] {
+    tab.type("Village", village)
+    while tab.count(css(".verdict .primary")) == 0 {
+      tab.click("Hint")
+      if tab.value("Word") == "" { continue }
+      tab.click("Whisper")
+      wait(3s)
+    }
+
+    tab.click(css(".verdict .primary"))
+  }
+
+  expect tab.count(css(".tag.confirmed")) == 4
+  expect tab.texts(css(".stars .shining")) == ["No wrong labels", "5 of 12 whispers"]
 }
 
 test "a waterfall's labels are rejected if they're in the wrong order" {
