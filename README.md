@@ -3,7 +3,7 @@
 A puzzle about how words change. Each stretch of a river mispronounces things in its own way, and you hear only what reaches the mouth.
 
 1. **Whisper** a made-up word, of up to ten letters, at any village.
-2. **Label** each stretch with the change that you think it makes, and check your labels from the sea upward.
+2. **Label** each stretch with the change that you think it makes, and check your labels from the sea upward. You can cross labels off, and ask for hints.
 3. **Deliver** the messages that the ship then asks for, by finding words that the river will turn into them.
 
 There are seven rivers made by hand, a new one each day, and any number of wild ones, each with an address that can be shared. The 26 sound changes are simplified from ones that real languages went through. Games are saved in the browser.
@@ -47,7 +47,7 @@ These must always hold:
 
 ### Proved
 
-These hold for every river and every list of moves. They're about the files in site/src/rules, and only about calls that return. Replaying a game and working out its hints are proved not to panic, given room on the stack for a call at each village. Nothing else is.
+These hold for every river and every list of moves. They're about the files in site/src/rules, and only about calls that return. Replaying a game and working out its hints are proved not to panic, given room on the stack for a call at each village. That leaves out an overflow in the count that ranks a hint's words. Nothing else is proved not to panic.
 
 **The river**
 
@@ -62,7 +62,16 @@ These hold for every river and every list of moves. They're about the files in s
 - No move undoes a confirmed label, or takes away a note, a rejection or a hint. Only starting over does.
 - What "your map" predicts follows every label on the way down, in order, and needs them all. If they're all true, it's what the mouth says. Comparing it with a note is done by the page.
 
-**Messages and hints**
+**Crossing off, and hints about labels**
+
+- **Crossing off and restoring change only that village's marks.** So they change nothing that's heard, no check's verdict on a labeling, and no star. A cross keeps to its own stretch, and a label is never both penciled and crossed off there.
+- **A hint never crosses off a true label or pencils a false one,** even if it's read from a logbook that was tampered with.
+- **A hint uses only what the player could know.** Two games with the same labels on offer, confirmed water, notebook and marks at a village get the same hint there, whatever else their rivers do.
+- A village has a hint to give just when it's unconfirmed and the water below it is confirmed. If any crossed-off labels aren't ruled out, it restores just those. Otherwise, if any ruled-out labels aren't crossed off, it crosses off just those. Picking out the village's own words from all the notes is only tested.
+- Whispering a word that's offered exposes a labeling that fitted until then, and checking a labeling that's penciled confirms it. That these steps add up to a labeled river is only tested.
+- A hint about labels touches no other village, and no note, rejection or message's hint.
+
+**Messages and their hints**
 
 - **Every requested message is produced from a word that can really be typed.** Once the river is labeled, whispering that word delivers it, and so does any other that arrives the same from that village.
 - No message counts until every label is confirmed. A game is won just when the player has whispered a word for each message, at its village, that the river turns into it.
@@ -70,7 +79,7 @@ These hold for every river and every list of moves. They're about the files in s
 
 **Stars and saved games**
 
-- A won game gets each of the three stars, described below, whose condition it meets, and an unfinished one gets none. The word that comes with a rejection is free, and so is any whisper after the win.
+- A won game gets each of the three stars, described below, whose condition it meets, and an unfinished one gets none. The word that comes with a rejection is free, and so is any whisper after the win. Which hints are free repeats is only tested.
 - Recording a move or starting over touches no other river, and never lowers a river's best stars. That's of the logbook as it was read, and reading it is only tested.
 
 ### Checked as a river is built
@@ -84,9 +93,13 @@ It's proved that these checks refuse just those, and that nothing can be built w
 - That each of the 26 changes does what its label says. A test reads the label's text, and tries every word of up to three letters, which covers each letter with every pair of neighbors.
 - That the seven rivers pass the checks above, and that the search for a wild river comes to an end, with English messages that can't just be whispered as they are.
 - That an address keeps its river. Tests pin the villages, stretches, labels on offer and messages of the seven rivers and 134 wild ones, and open a game that the first version saved.
-- That a saved game's labels, checks and hints are replayed in order. For its whispers, that's proved.
+- That following the hints from any state labels the river with no further rejection. Tests do it after random play, and compare each hint with a slow model, down to how many labelings fit and which word rules each label out.
+- That five offered words at most settle any village of the seven rivers, and how long a hint stays in view.
+- That a saved game's labels, crosses, checks and hints are replayed in order. For its whispers, that's proved.
 - That a move, a game or a score that can't be read costs the player nothing else in the logbook. The next save leaves that part out, and the browser keeps the text that had it under `logbook.replaced`, or `logbook.unread` if none of it could be read.
 - Everything on the page: that it passes the rules the right village and river, shows what they worked out, keeps a word hidden on unconfirmed water, survives reloads and a second tab, and fits a phone. The tests play every one of the seven rivers to its end. They check which word the voice is given, but nobody has listened to it.
+
+A press of Hint was timed by hand, in Chromium, at The Hearsay's upper waterfall, which has 196 pairs. It took about 35 ms, and about 0.5 s with a thousand words in the notebook that told nothing.
 
 ### Decided where the brief is silent
 
@@ -94,6 +107,10 @@ It's proved that these checks refuse just those, and that nothing can be built w
 - A label can be penciled anywhere, but is checked only once the water below it is confirmed. Otherwise the word that comes with a rejection would depend on changes that the player doesn't know.
 - Nobody lives at a waterfall, so the stretches above and below one are checked together. A rejection doesn't say which of the two is wrong.
 - Any word that arrives as the message will do, if it's whispered at the village that was asked.
+- A hint's word is one of the test words, which also come with rejections. It's the one that leaves the fewest pairs of labelings sounding alike. Starting over takes it out of the box, and after a reload a free press puts it back.
+- A repeated word or labeling is free even if other hints came between. Restoring and crossing off always count.
+- A confirmed stretch doesn't show its crosses.
+- Like any other move, a cross or a hint makes a word that's afloat arrive at once.
 - The bubble at the mouth repeats the latest whisper from any village, and names that village.
 - A river has three stars: for no wrong labels, for no hints, and for using at most two whispers for each stretch and each message.
 
@@ -101,10 +118,10 @@ It's proved that these checks refuse just those, and that nothing can be built w
 
 | In site/src | What it has |
 |-|-|
-| rules/ | The game, with no vars or views. Read change, course, river, puzzle and game, in that order |
-| play.stet | The page's state. Only the moves are saved, and the game is replayed from them |
+| rules/ | The game, with no vars or views. Read change, course, river, puzzle, game, deduction and label_hint, in that order |
+| play.stet | The page's state. Only the moves are saved, and the game is replayed from them. A hint about labels is saved with what it said |
 | map/ | The river's layout, and the picture of it |
-| panel/ | The form, the labels, the notebook and the messages |
+| panel/ | The form, the labels, their hints, the notebook and the messages |
 
 A wild river is made from its number, so editing the changes, the test words or the vocabulary changes those rivers, under any games that were saved on them. rules/pinned.tests fails if one of its rivers changes.
 
