@@ -1,7 +1,7 @@
 .advice { display: grid; justify-items: start; gap: 0.5rem }
 
 .hint { display: grid; justify-self: stretch; gap: 0.4rem; padding-left: 0.6rem; border-left: 3px solid var(--changed-wash) }
-.hint:empty { margin-top: -0.5rem }
+.hint:empty { margin-top: -0.5rem; border: none }
 .hint :global(.spelling) { font-size: 1.05rem; overflow-wrap: anywhere }
 p { margin: 0 }
 strong { white-space: nowrap }
