@@ -76,7 +76,11 @@ pub proof fn uses_only_what_is_known(one: Game, other: Game, village: Int) {
   require one.puzzle.river.phrasebook == other.puzzle.river.phrasebook
   require one.confirmed_below(village) == other.confirmed_below(village)
   require one.notebook(village) == other.notebook(village)
-  require one.surveys[village] == other.surveys[village]
+  require one.surveys[village].labels == other.surveys[village].labels
+  require every cross: Cross {
+    one.surveys[village].crosses.has(cross) == other.surveys[village].crosses.has(cross)
+  }
+
   claim next_hint(one, village) == next_hint(other, village)
 }
 
