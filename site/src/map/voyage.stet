@@ -38,7 +38,7 @@ pub view Mouth() {
   <Pin at={mouth + Point { y: 62.0 }} role="status">
     if play.voyage is none and @latest is some(note) {
       <p class="mouth speaking">
-        <small>"From {play.name_of(note.village)} comes "</small>
+        <small>"From {play.name_of(note.village)}: "</small>
         <Spelling word={note.heard} other={note.said}/>
       </p>
     } else {

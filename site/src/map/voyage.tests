@@ -47,13 +47,13 @@ test "the mouth names the village whose whisper it repeats, wherever the player 
   tab = open_tab("/")
   whisper(tab, "Natterby", "hat")
   tab.type("Village", "Chinwag")
-  expect tab.texts(css(".mouth")) == ["From Natterby comes at"]
+  expect tab.texts(css(".mouth")) == ["From Natterby: at"]
 
   // The word that comes with a rejection isn't a whisper.
   confirm(tab, "Chinwag to the sea", "drop vowel at the end")
-  expect tab.texts(css(".mouth")) == ["From Natterby comes at"]
+  expect tab.texts(css(".mouth")) == ["From Natterby: at"]
   whisper(tab, "Earshot", "pata")
-  expect tab.texts(css(".mouth")) == ["From Earshot comes pat"]
+  expect tab.texts(css(".mouth")) == ["From Earshot: pat"]
 }
 
 test "a word sets out from its village, and floats toward the mouth" {

@@ -170,7 +170,7 @@ test "another village's words don't count, and starting over leaves no cross and
   whisper(tab, "Natterby", "hat")
   toggle_cross(tab, "drop h everywhere")
   tab.type("Village", "Chinwag")
-  expect tab.texts(css(".mouth")) == ["From Natterby comes at"]
+  expect tab.texts(css(".mouth")) == ["From Natterby: at"]
   expect press_hint(tab) == offer_of("peta") and crosses(tab) == []
 
   tab.click("Start over")
