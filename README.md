@@ -43,6 +43,19 @@ These must always hold:
 - A hint uses only what the player could know: the labels on offer, the confirmed water, the village's notebook and its marks.
 - Crossing off never changes what's heard, what a check says of a labeling, or the stars.
 
+## A message of your own
+
+A won river has a box, "Your own message". The word is read as a whisper is, and becomes a requested message from the village where the player is standing, which may be any village. The request names its word and its village, and stays in view all over that river. Until it's delivered, that village has a Hint button for it, which works as it does for the river's messages, and starts with no hint shown.
+
+There's one at a time. Setting another, or the same again, replaces it and its hints. The message, its hints and its delivery survive a reload, and starting over clears them. It's on neither the card that ends the river nor the ship's banner.
+
+A word is refused if it can't be whispered, or if it gets through from that village just as it is. It's also refused if no word that can be typed arrives as it from there, such as "hannah" above a stretch that drops every h, since SPEC.md says that every requested message is produced from such a word. A line by the box says why, and the earlier message stands.
+
+These must always hold:
+
+- A message of your own, with its whispers and hints, never changes the stars, the counts beside them, or whether the river is won.
+- It counts as delivered just when a word whispered at its village, since it was set, has arrived as it.
+
 ## The rules that it keeps
 
 ### Proved
