@@ -13,7 +13,7 @@ claim every letter: u8 {
 }
 
 // This stands for the missing neighbor of a word's first or last letter.
-const edge: u8 = '#'
+pub const edge: u8 = '#'
 
 pub table Place    | wording: Str {
   anywhere         | "everywhere"
@@ -48,15 +48,26 @@ fn Place.lies_between(self, before: u8, after: u8) -> Bool {
     result == is_described(@wording, before, after)
   }
 
+  @can_follow(before) and @can_precede(after)
+}
+
+pub fn Place.can_follow(self, before: u8) -> Bool {
   match self {
-    :anywhere => true
     :at_start => before == edge
+    :between_vowels => vowels.has(before)
+    :after_m_or_n => before is 'm' | 'n'
+    :anywhere | :at_end | :before_e_or_i | :before_m_or_n | :before_consonant => true
+  }
+}
+
+pub fn Place.can_precede(self, after: u8) -> Bool {
+  match self {
     :at_end => after == edge
-    :between_vowels => vowels.has(before) and vowels.has(after)
+    :between_vowels => vowels.has(after)
     :before_e_or_i => after is 'e' | 'i'
     :before_m_or_n => after is 'm' | 'n'
-    :after_m_or_n => before is 'm' | 'n'
     :before_consonant => consonants.has(after)
+    :anywhere | :at_start | :after_m_or_n => true
   }
 }
 
