@@ -3,6 +3,7 @@ import json { Json }
 import ./change { Change }
 import ./course { carried, carry }
 import ./label_hint { LabelHint }
+import ./own_message { OwnMessage, is_puzzling, request_from }
 import ./puzzle { Clue, Puzzle, Request }
 import ./river { Evidence, River, changes_below, is_on_offer, way_down }
 import ./word { Word }
@@ -31,6 +32,7 @@ pub type Game {
   // The village of each hint that was given about a message.
   pub readonly hints: List<Int> = [],
   pub readonly advice: List<Advice> = [],
+  pub readonly own: OwnMessage? = none,
 }
   claim @surveys.size == @puzzle.river.villages.size
   claim every village, survey in @surveys { is_sound(survey, @puzzle.river, village) }
@@ -58,6 +60,13 @@ pub type Game {
   claim every rejection in @rejections {
     is_confirmed_below(@puzzle.river, @surveys, rejection.village)
   }
+  // A message of the player's own can be delivered too, but not by whispering it as it is.
+  claim if @own is some(own) {
+    is_puzzling(@puzzle.river, own.request)
+      and 0 <= own.earlier_notes <= @notes.size
+      and own.hints >= 0
+      and every survey in @surveys { survey.is_confirmed }
+  }
   claim every method { keeps_progress(old self, self) }
 
 // Whether the next village down is confirmed, or else the sea comes next.
@@ -65,7 +74,8 @@ spec fn is_confirmed_below(river: River, surveys: [Survey], village: Int) -> Boo
   if river.villages[village].into is some(next) { surveys[next].is_confirmed } else { true }
 }
 
-// A confirmed label stays confirmed, and no note, rejection or hint is ever rewritten or lost.
+// A confirmed label stays confirmed, and no note, rejection or hint is ever rewritten or lost. That
+// leaves out the hints for a message of the player's own, which go when it's replaced.
 pub spec fn keeps_progress(before: Game, after: Game) -> Bool {
   after.puzzle == before.puzzle
     and every village, survey in before.surveys {
@@ -103,7 +113,7 @@ pub fn Game.new(puzzle: Puzzle) -> Game {
   }
 
   claim result.notes.is_empty() and result.rejections.is_empty() and result.hints.is_empty()
-  claim result.advice.is_empty()
+  claim result.advice.is_empty() and result.own is none
 
   surveys = puzzle.river.villages.map(village => {
     Survey { labels: List<Change?>.filled(village.reach.size, none) }
@@ -469,6 +479,37 @@ pub fn Game.take_hint(edit self, village: Int) {
   if @puzzle.requests.any(request => request.village == village and @has_another_clue(request)) {
     @hints.push(village)
   }
+}
+
+// Makes a message of the player's own from whatever the river does to `source`. That comes from a
+// saved game, so one that makes no puzzle is passed over.
+pub fn Game.set_own(edit self, village: Int, source: Word) {
+  require @puzzle.river.has(village)
+
+  if not @is_won() { return }
+  request = request_from(@puzzle.river, village, source) else return
+  @own = OwnMessage { request, earlier_notes: @notes.size }
+}
+
+pub fn Game.is_own_delivered(self) -> Bool {
+  own = @own else return false
+  @notes[own.earlier_notes..].any(note => note.delivers(own.request))
+}
+
+pub fn Game.own_clues_given(self) -> List<Clue> {
+  own = @own else return []
+  var clues = @puzzle.clues(own.request)
+  clues.truncate(own.hints)
+  clues
+}
+
+pub fn Game.has_another_own_clue(self) -> Bool {
+  own = @own else return false
+  not @is_own_delivered() and own.hints < @puzzle.clues(own.request).size
+}
+
+pub fn Game.take_own_hint(edit self) {
+  if @has_another_own_clue() and edit @own is some(own) { own.hints += 1 }
 }
 
 pub fn Game.notebook(self, village: Int) -> List<Note> {

@@ -16,6 +16,9 @@ pub type Move =
   | restore(village: Int, part: Int, label: Change)
   // This has what the hint said, since working each one out again would slow every later move.
   | label_hint(village: Int, hint: LabelHint)
+  // This has a word that arrives as the message, so that replaying never has to search for one.
+  | own_message(village: Int, source: Word)
+  | own_hint
 
 pub Move is Json
 
@@ -44,6 +47,9 @@ pub fn replay(puzzle: Puzzle, moves: [Move]) -> Game {
       :restore(village, part, label) => game.restore(village, part, label)
       :label_hint(village, hint) if game.puzzle.river.has(village) =>
         game.take_label_hint(village, hint)
+      :own_message(village, source) if game.puzzle.river.has(village) =>
+        game.set_own(village, source)
+      :own_hint => game.take_own_hint()
       else => continue
     }
   }

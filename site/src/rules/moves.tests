@@ -12,7 +12,7 @@ test "a move at a village or a stretch that the river doesn't have is passed ove
     :whisper(3, "pah"), :whisper(-1, "pah"), :check(3), :hint(3),
     :pencil(3, 0, :hushing), :pencil(1, 2, :hushing), :pencil(1, -1, :hushing),
     :cross_off(3, 0, :hushing), :cross_off(1, 2, :hushing), :restore(-1, 0, :hushing),
-    :label_hint(3, :whisper("pah")),
+    :label_hint(3, :whisper("pah")), :own_message(3, "pah"),
   ]
   expect replay(two_messages(), moves) == Game(two_messages())
 }

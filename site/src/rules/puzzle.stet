@@ -55,6 +55,13 @@ spec fn can_be_asked(river: River, sources: [(Int, Word)]) -> Bool {
   }
 }
 
+// Whether a word that can be typed has to be garbled to make the message.
+pub spec fn Puzzle.can_ask(self, request: Request) -> Bool {
+  @river.has(request.village)
+    and request.message.bytes == @river.echo(request.village, request.source)
+    and request.message != request.source
+}
+
 // A nudge names a change that can help. A spelling is one that would get the message through, if it
 // had it on reaching that change.
 pub type Clue = nudge(Change) | spelling(Change, Text)
@@ -85,7 +92,7 @@ spec fn is_step_upstream(clues: [Clue], at: Int, message: Str) -> Bool {
 
 // Works back from the sea, one change at a time. The last clue spells a word to whisper.
 pub fn Puzzle.clues(self, request: Request) -> List<Clue> {
-  require @requests.has(request)
+  proved require @can_ask(request)
   spec course = @river.course(request.village)
 
   // The last clue spells a word that can be typed, and that the river turns into the message.
