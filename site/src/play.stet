@@ -7,6 +7,7 @@ import ./map/chart { Chart }
 import ./rules/change { Change }
 import ./rules/logbook { Logbook }
 import ./rules/moves { Move, replay }
+import ./rules/own_message { choose_source }
 import ./rules/river { Stretch }
 import ./rules/river_id { RiverId, suggest }
 import ./rules/word { Word }
@@ -58,7 +59,7 @@ task follow_address {
   land()
   @labeling = none
   @id = addressed_river()
-  @village = @game.next_village() else 0
+  @village = @game.next_village() else @game.own_wanted_at() else 0
   if router.query("river") != @river_name { router.replace("?river={@river_name}") }
 }
 
@@ -113,6 +114,13 @@ pub fn ask_for_label_hint() {
   (name, played, asked) = (@river_name, @puzzle, @village)
   @saved.change(it => it.record_label_hint(name, played, asked))
 }
+
+// Fails with a Refusal, and makes no move, if the message is no puzzle from this village.
+pub fn set_own_message(message: Word) {
+  make(:own_message(@village, choose_source(@river, @village, message)))
+}
+
+pub fn ask_for_own_hint() { make(:own_hint) }
 
 pub fn whisper(said: Word) {
   earlier_moves = @history.size

@@ -40,6 +40,12 @@ pub fn confirm(tab: BrowserTab, stretch: Str, label: Str) {
   tab.click("Check this label")
 }
 
+pub fn ask_for(tab: BrowserTab, village: Str, message: Str) {
+  tab.click(css(".sign", text: village))
+  tab.type("Your own message", message)
+  tab.click("Ask for it")
+}
+
 pub fn label_the_prattle(tab: BrowserTab) {
   confirm(tab, "Chinwag to the sea", "drop h everywhere")
   confirm(tab, "Earshot to Chinwag", "drop vowel at the end")

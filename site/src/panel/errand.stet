@@ -1,7 +1,7 @@
 // The messages that have to reach the sea, once the whole river is labeled.
 import icons { Icon }
 import ../play
-import ../rules/puzzle { Request }
+import ../rules/puzzle { Clue, Request }
 import ../rules/wording { describe }
 import ../spelling { Spelling }
 
@@ -17,7 +17,12 @@ pub view Errand() {
       match @requests.first_where(request => request.village == play.village) {
         none => <p class="muted">"No message is wanted from {play.name_of(play.village)}."</p>
         some(request) if play.game.is_delivered(request) => <Delivered/>
-        some(request) => <Wanted request={request}/>
+        some(request) => <Wanted
+          message={request.message}
+          clues={play.game.clues_given(request)}
+          has_another={play.game.has_another_clue(request)}
+          on.hint={play.ask_for_hint()}
+        />
       }
     </div>
   </section>
@@ -50,18 +55,14 @@ view Delivered() {
   </div>
 }
 
-view Wanted(request: Request) {
+pub view Wanted(message: Str, clues: [Clue], has_another: Bool, on.hint) {
   <div class="line">
-    <p>"What could you whisper here, so that the mouth says "<b>{request.message}</b>"?"</p>
-    <button
-      class="small"
-      disabled={not play.game.has_another_clue(request)}
-      on.click={play.ask_for_hint()}
-    >
+    <p>"What could you whisper here, so that the mouth says "<b>{message}</b>"?"</p>
+    <button class="small" disabled={not has_another} on.click={on.hint()}>
       <Icon name={icons.lightbulb}/>"Hint"
     </button>
   </div>
-  for i, clue in play.game.clues_given(request) key i {
+  for i, clue in clues key i {
     <p class="clue">
       match clue {
         :nudge(change) => "Put “{describe(change)}” to work for you."

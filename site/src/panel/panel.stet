@@ -3,6 +3,7 @@ import ../play
 import ./errand { Errand }
 import ./journey { Journey }
 import ./notebook { Notebook }
+import ./own_errand { OwnErrand }
 import ./stars { Finale, Stars }
 import ./survey { Survey }
 import ./suspects { Suspects }
@@ -44,7 +45,12 @@ pub view Panel() {
     </div>
     <WhisperForm draft={edit @draft}/>
     if play.game.is_charted() {
-      if play.game.is_won() { <Finale/> } else { <Errand/> }
+      if play.game.is_won() {
+        <Finale/>
+        <OwnErrand/>
+      } else {
+        <Errand/>
+      }
       <Journey/>
       <Notebook/>
     } else {

@@ -4,7 +4,7 @@ import ../play
 import ../rules/nonsense { make_up_word }
 import ../rules/word { Problem, max_letters }
 
-table advice(problem: Problem) -> Text {
+pub table advice(problem: Problem) -> Text {
   :blank       => "Type a word first. Any nonsense will do."
   :not_letters => "The river carries one word at a time, in the letters a to z."
   :too_long    => "That's too much of a mouthful. Keep it to {max_letters} letters."

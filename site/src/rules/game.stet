@@ -496,6 +496,11 @@ pub fn Game.is_own_delivered(self) -> Bool {
   @notes[own.earlier_notes..].any(note => note.delivers(own.request))
 }
 
+// The village of the player's own message, until it's delivered.
+pub fn Game.own_wanted_at(self) -> Int? {
+  if @is_own_delivered() { none } else { @own?.request.village }
+}
+
 pub fn Game.own_clues_given(self) -> List<Clue> {
   own = @own else return []
   var clues = @puzzle.clues(own.request)

@@ -1,0 +1,179 @@
+import test_tabs { BrowserTab, css, open_tab, wait }
+import ../player {
+  ask_for, confirm, label_the_prattle, stars, start_whisper, whisper, win_the_prattle,
+}
+
+with test_tabs
+
+const clean_win: List<Text> = ["No wrong labels", "2 of 10 whispers", "No hints"]
+
+fn won_tab() -> BrowserTab {
+  tab = open_tab("/")
+  win_the_prattle(tab)
+  tab
+}
+
+fn asked(tab: BrowserTab) -> List<Text> { tab.texts(css(".asked")) }
+fn clues(tab: BrowserTab) -> List<Text> { tab.texts(css(".clue")) }
+fn heard(tab: BrowserTab) -> List<Text> { tab.texts(css(".mouth .spelling")) }
+fn is_delivered(tab: BrowserTab) -> Bool { tab.is_visible("It arrived intact.") }
+
+test "the box appears when the last of the river's messages arrives" {
+  tab = open_tab("/")
+  expect not tab.is_visible("Your own message") and not tab.is_visible("Ask for it")
+  label_the_prattle(tab)
+  whisper(tab, "Earshot", "moreo")
+  start_whisper(tab, "Natterby", "wather")
+  expect not tab.is_visible("Your own message") and not tab.is_visible("Ask for it")
+  wait(3s)
+  expect tab.is_visible("Your own message") and tab.is_visible("Ask for it") and asked(tab) == []
+}
+
+test "it's delivered from its own village, and leaves the stars, the card and the banner alone" {
+  tab = won_tab()
+  ask_for(tab, "Earshot", " Kate ")
+  expect asked(tab) == ["kate from Earshot"]
+  expect tab.value("Your own message") == "" and tab.is_focused("Word")
+  whisper(tab, "Earshot", "kate")
+  expect heard(tab) == ["kat"] and not is_delivered(tab)
+  whisper(tab, "Natterby", "kathe")
+  expect heard(tab) == ["kate"] and not is_delivered(tab) and asked(tab) == ["kate from Earshot"]
+  start_whisper(tab, "Earshot", "kateo")
+  expect not is_delivered(tab)
+  wait(3s)
+  expect is_delivered(tab) and not tab.is_visible("Hint")
+  tab.reload()
+  expect is_delivered(tab) and asked(tab) == ["kate from Earshot"]
+  expect stars(tab) == clean_win and tab.texts(css(".phrase")) == ["“more water”"]
+  expect tab.texts(css(".banner > *")) == ["more", "water"]
+}
+
+test "its hints work back to a word that delivers it, outlast a reload, and cost nothing" {
+  tab = won_tab()
+  ask_for(tab, "Natterby", "peter")
+  tab.click("Hint")
+  expect clues(tab) == ["Put “drop h everywhere” to work for you."]
+  tab.click("Hint")
+  both = clues(tab)
+  expect both[1..] == ["Your word could reach that stretch as pehter."] and tab.is_disabled("Hint")
+  tab.reload()
+  expect clues(tab) == both
+  whisper(tab, "Natterby", "pehter")
+  expect is_delivered(tab) and stars(tab) == clean_win
+}
+
+test "only its own village has its Hint button, and the request leads back there" {
+  tab = won_tab()
+  ask_for(tab, "Earshot", "kate")
+  tab.click("Hint")
+  tab.type("Village", "Natterby")
+  expect not tab.is_visible("Hint") and clues(tab) == []
+  tab.click("Go to Earshot")
+  expect tab.is_visible("Hint") and clues(tab) == ["Put “drop vowel at the end” to work for you."]
+}
+
+test "asking for one of the river's messages starts afresh, without its whispers or hints" {
+  tab = open_tab("/")
+  label_the_prattle(tab)
+  tab.click("Hint")
+  whisper(tab, "Earshot", "moreo")
+  whisper(tab, "Natterby", "wather")
+  ask_for(tab, "Earshot", "more")
+  expect asked(tab) == ["more from Earshot"] and not is_delivered(tab) and clues(tab) == []
+  tab.click("Hint")
+  expect clues(tab).size == 1
+  whisper(tab, "Earshot", "morea")
+  expect is_delivered(tab) and stars(tab) == ["No wrong labels", "2 of 10 whispers", "1 hint"]
+  expect tab.attribute(css(".finale .star-row"), "aria-label") == "2 of 3 stars"
+}
+
+test "a word that's refused is explained, and the earlier message stands with its hint" {
+  tab = won_tab()
+  ask_for(tab, "Earshot", "kate")
+  tab.click("Hint")
+  for (typed, reason) in [
+    ("", "Type a word first. Any nonsense will do."),
+    ("two words", "The river carries one word at a time, in the letters a to z."),
+    ("abcdefghijk", "That's too much of a mouthful. Keep it to 10 letters."),
+    ("tom", "“tom” gets through from Earshot just as it is, so it makes no puzzle."),
+    ("Hannah", "No word of up to 10 letters reaches the sea from Earshot as “hannah”."),
+    ("evangelina", "No word of up to 10 letters reaches the sea from Earshot as “evangelina”."),
+  ] {
+    ask_for(tab, "Earshot", typed)
+    expect tab.texts(css("#own-complaint")) == [reason] and tab.value("Your own message") == typed
+    expect asked(tab) == ["kate from Earshot"] and clues(tab).size == 1
+  }
+
+  tab.type("Your own message", "eva")
+  expect tab.count(css("#own-complaint:empty")) == 1
+}
+
+test "a word that's refused at one village can be asked for at another" {
+  tab = won_tab()
+  ask_for(tab, "Chinwag", "kate")
+  expect tab.count(css("#own-complaint:empty")) == 0
+  tab.type("Village", "Earshot")
+  tab.click("Ask for it")
+  expect asked(tab) == ["kate from Earshot"] and tab.count(css("#own-complaint:empty")) == 1
+}
+
+test "setting another message, or the same again, replaces it and its hints" {
+  tab = won_tab()
+  ask_for(tab, "Earshot", "kate")
+  tab.click("Hint")
+  ask_for(tab, "Earshot", "anna")
+  expect asked(tab) == ["anna from Earshot"] and clues(tab) == []
+  tab.click("Hint")
+  whisper(tab, "Earshot", "kateo")
+  expect not is_delivered(tab)
+  whisper(tab, "Earshot", "annao")
+  expect is_delivered(tab)
+  ask_for(tab, "Earshot", "anna")
+  expect asked(tab) == ["anna from Earshot"] and not is_delivered(tab) and clues(tab) == []
+}
+
+test "a word that was afloat when the message was set doesn't deliver it" {
+  tab = won_tab()
+  start_whisper(tab, "Earshot", "kateo")
+  ask_for(tab, "Earshot", "kate")
+  wait(3s)
+  expect heard(tab) == ["kate"] and asked(tab) == ["kate from Earshot"] and not is_delivered(tab)
+}
+
+test "a message that's set in one tab can be delivered in another" {
+  one = won_tab()
+  other = open_tab("/?river=prattle")
+  ask_for(one, "Earshot", "kate")
+  start_whisper(one, "Earshot", "kate")
+  whisper(other, "Earshot", "kateo")
+  expect is_delivered(one) and is_delivered(other) and asked(other) == ["kate from Earshot"]
+}
+
+fn win_the_tattle(tab: BrowserTab) {
+  confirm(tab, "Much Ado to the sea", "drop vowel at the end")
+  confirm(tab, "Inkling to Much Ado", "b d g → p t k at the end")
+  confirm(tab, "Blether to Much Ado", "drop vowel at the start")
+  whisper(tab, "Inkling", "gooda")
+  whisper(tab, "Blether", "aideaa")
+}
+
+test "any village can have one, which keeps to its river until that's started over" {
+  set_time_limit(2m)
+  tab = won_tab()
+  tab.visit("/?river=tattle")
+  win_the_tattle(tab)
+  ask_for(tab, "Much Ado", "kate")
+  tab.click("Rivers")
+  tab.click(css("nav b", text: "The Prattle"))
+  expect tab.is_visible("Ask for it") and asked(tab) == []
+  tab.back()
+  expect asked(tab) == ["kate from Much Ado"]
+  whisper(tab, "Much Ado", "katea")
+  expect is_delivered(tab)
+
+  tab.click("Start over")
+  tab.click("Wipe my notes")
+  expect not tab.is_visible("Ask for it")
+  win_the_tattle(tab)
+  expect tab.is_visible("Ask for it") and asked(tab) == [] and not is_delivered(tab)
+}
