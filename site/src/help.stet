@@ -51,6 +51,12 @@ pub view Help(on.close) {
         "stars. Asking again for the same word or answer isn't counted."
       </p>
     </div>
+    <p class="afterward">
+      <b>"Your own message. "</b>
+      "Once a river is won, type a word in the box with this name, to ask for it from the village "
+      "where you're standing. Then find a whisper that gets it to the sea. Its whispers and hints "
+      "cost no stars."
+    </p>
     <footer><button class="primary" on.click={on.close()}>"To the river"</button></footer>
   </Dialog>
 }

@@ -14,6 +14,12 @@ test "the help explains crossing off and hints" with test_tabs {
   expect tab.texts(css(".helps b")) == ["Cross off.", "Hint."]
 }
 
+test "the help mentions the box for a message of your own" with test_tabs {
+  tab = open_tab("/")
+  tab.click("How to play")
+  expect tab.texts(css(".afterward b")) == ["Your own message."]
+}
+
 test "on a small phone, the help opens at its first step" with test_tabs {
   tab = open_tab("/")
   tab.resize(320, 568)

@@ -1,6 +1,6 @@
 // The page on a small screen.
 import test_tabs { BrowserTab, css, open_tab }
-import ./player { confirm, pencil, whisper }
+import ./player { ask_for, confirm, pencil, whisper }
 import ./playthrough { label_truly }
 import ./rules/atlas { Level }
 
@@ -84,6 +84,29 @@ test "a waterfall's crosses, hints and phrasebook fit the narrowest phones, and 
     expect not tab.overflows_horizontally(css("dialog"))
     tab.press("escape")
   }
+}
+
+test "a message of your own fits the narrowest phones, with its hints and refusals" {
+  set_time_limit(2m)
+  puzzle = Level.hearsay.plan().puzzle()
+  tab = open_tab("/?river=hearsay")
+  tab.resize(320, 568)
+  label_truly(tab, puzzle.river)
+  for request in puzzle.requests {
+    whisper(tab, puzzle.river.villages[request.village].name, request.source)
+  }
+
+  ask_for(tab, "Small Talk", "mwmwmwmwmp")
+  expect tab.count(css("#own-complaint:empty")) == 0
+  expect not tab.overflows_horizontally(css("html, .own"))
+
+  ask_for(tab, "Old Wives", "mwmwmwmwo")
+  for _ in 0..2 { tab.click("Hint") }
+  expect tab.count(css(".clue .spelling")) == 1 and words_off_screen(tab, 320) == []
+  expect not tab.overflows_horizontally(css("html, .own"))
+
+  tab.type("Village", "Aside")
+  expect tab.is_visible("Go to Old Wives") and not tab.overflows_horizontally(css("html, .own"))
 }
 
 test "every dialog opens with its heading in view" {
