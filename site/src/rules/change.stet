@@ -138,6 +138,32 @@ pub spec fn changed(change: Change, letters: [u8]) -> [u8] {
   })
 }
 
+// What a change makes of the rest of a word. All that matters of the letters before is whether the
+// change's place can follow the last of them.
+pub spec fn changed_rest(change: Change, is_primed: Bool, rest: [u8]) -> [u8] {
+  letter = rest.first() else return []
+  is_struck =
+    is_primed and change.sounds.has(letter) and change.place.can_precede(rest.get(1) else edge)
+  made: [u8] = if is_struck { change.outcome(letter) } else { [letter] }
+  made + changed_rest(change, change.place.can_follow(letter), rest[1..])
+}
+
+pub proof fn splits_at(change: Change, letters: [u8], done: Int) {
+  require 0 <= done <= letters.size
+  claim changed(change, letters)
+    == range_list(0, done).flat_map(at => {
+      change.rewrite(letters.get(at - 1) else edge, letters[at], letters.get(at + 1) else edge)
+    })
+      + changed_rest(
+        change,
+        change.place.can_follow(letters.get(done - 1) else edge),
+        letters[done..],
+      )
+  decreases letters.size - done
+
+  if done < letters.size { splits_at(change, letters, done + 1) }
+}
+
 // The changes are defined only on the letters a to z.
 pub fn is_letters(text: Str) -> Bool { text.bytes.all(c => c is 'a'..='z') }
 

@@ -486,6 +486,16 @@ pub fn Game.take_hint(edit self, village: Int) {
 pub fn Game.set_own(edit self, village: Int, source: Word) {
   require @puzzle.river.has(village)
 
+  // It replaces any earlier message, and is wanted afresh, with no hint shown.
+  spec asked = request_from(old @puzzle.river, village, source)
+  claim if old @is_won() and asked is some(request) {
+    @own?.request == request and not @is_own_delivered() and @own_clues_given().is_empty()
+  } else {
+    self == old self
+  }
+
+  claim self == Game { ..old self, own: @own }
+
   if not @is_won() { return }
   request = request_from(@puzzle.river, village, source) else return
   @own = OwnMessage { request, earlier_notes: @notes.size }
@@ -502,6 +512,11 @@ pub fn Game.own_wanted_at(self) -> Int? {
 }
 
 pub fn Game.own_clues_given(self) -> List<Clue> {
+  claim never panics except ["deep recursion"]
+  claim if @own is some(own) {
+    result == @puzzle.clues(own.request)[..min(own.hints, @puzzle.clues(own.request).size)]
+  }
+
   own = @own else return []
   var clues = @puzzle.clues(own.request)
   clues.truncate(own.hints)
@@ -509,11 +524,26 @@ pub fn Game.own_clues_given(self) -> List<Clue> {
 }
 
 pub fn Game.has_another_own_clue(self) -> Bool {
+  claim never panics except ["deep recursion"]
+
+  // The hints don't run out on it until they've spelled a word that delivers it.
+  claim if @own is some(own) and not @is_own_delivered() and not result {
+    @own_clues_given().last() is some(:spelling(_, word))
+      and Word.of(word) is not none
+      and @puzzle.river.echo(own.request.village, word) == own.request.message.bytes
+  }
+
+  claim if result { @own is not none and not @is_own_delivered() }
+
   own = @own else return false
   not @is_own_delivered() and own.hints < @puzzle.clues(own.request).size
 }
 
 pub fn Game.take_own_hint(edit self) {
+  claim @own_clues_given().size
+    == old @own_clues_given().size + if old @has_another_own_clue() { 1 } else { 0 }
+  claim self == Game { ..old self, own: @own }
+
   if @has_another_own_clue() and edit @own is some(own) { own.hints += 1 }
 }
 

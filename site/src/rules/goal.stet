@@ -1,7 +1,8 @@
 // Decides whether any word that can be typed reaches the sea as a given message. There are too many
 // words to try, so it spells them a letter at a time, and follows only one of the beginnings that
 // leave the same thing to be done.
-import ./change { Change, edge }
+import ./change { Change, changed, changed_rest, edge, is_letters, splits_at }
+import ./course { carried, carries_on }
 import ./word { Word, max_letters }
 
 // What the rest of a word has to do.
@@ -14,27 +15,89 @@ type Goal =
   // place can follow that letter.
   | pass(change: Change, is_primed: Bool, if_struck: Goal, if_spared: Goal)
 
+spec fn Goal.accepts(self, rest: [u8]) -> Bool {
+  match self {
+    :hopeless => false
+    :spell(wanted) => rest == wanted
+    :pass(change, is_primed, if_struck, if_spared) => {
+      leaving = changed_rest(change, is_primed, rest)
+      is_struck = change.place.can_precede(rest.first() else edge)
+      if is_struck { if_struck.accepts(leaving) } else { if_spared.accepts(leaving) }
+    }
+  }
+}
+
+// Any letters, however many. A change can lengthen them, so a proof can't stop at what fits in
+// memory.
+spec data Rest { letters: List<u8> }
+
+// Whether `later` is what's left of `earlier`, once these letters have been said.
+spec fn is_left(later: Goal, earlier: Goal, said: [u8]) -> Bool {
+  every rest: Rest {
+    later.accepts(rest.letters) == earlier.accepts(said + rest.letters)
+  }
+}
+
+proof fn use_left(later: Goal, earlier: Goal, said: [u8], letters: [u8]) {
+  require is_left(later, earlier, said)
+  claim later.accepts(letters) == earlier.accepts(said + letters)
+
+  spec rest = Rest { letters }
+  prove later.accepts(rest.letters) == earlier.accepts(said + rest.letters)
+}
+
+proof fn chain_left(last: Goal, middle: Goal, first: Goal, one: [u8], other: [u8]) {
+  require is_left(middle, first, one) and is_left(last, middle, other)
+  claim is_left(last, first, one + other)
+
+  prove every rest: Rest {
+    last.accepts(rest.letters) == first.accepts(one + other + rest.letters)
+  } by {
+    use_left(middle, first, one, other + rest.letters)
+  }
+}
+
 fn Goal.new(course: [Change], message: Str) -> Goal {
+  claim every rest: Rest {
+    result.accepts(rest.letters) == (carried(course, rest.letters) == message.bytes)
+  }
+
   change = course.first() else return :spell(copy message.bytes)
   below = Goal(course[1..], message)
-  :pass(change, change.place.can_follow(edge), below, below)
+  spec was_below = below
+  goal = Goal.pass(change, change.place.can_follow(edge), below, below)
+  prove every rest: Rest {
+    goal.accepts(rest.letters) == (carried(course, rest.letters) == message.bytes)
+  } by {
+    carries_on(course, 1, rest.letters)
+    splits_at(change, rest.letters, 0)
+    spec leaving = Rest { letters: changed(change, rest.letters) }
+    prove leaving.letters == changed_rest(change, change.place.can_follow(edge), rest.letters)
+    prove carried(course[..1], rest.letters) == leaving.letters
+    prove goal.accepts(rest.letters) == was_below.accepts(leaving.letters)
+    prove was_below.accepts(leaving.letters)
+      == (carried(course[1..], leaving.letters) == message.bytes)
+  }
+
+  goal
 }
 
 // Whether the word can end here.
 fn Goal.is_met(self) -> Bool {
+  claim result == @accepts([])
+
   match self {
     :hopeless => false
     :spell(wanted) => wanted.is_empty()
-    :pass(change, _, if_struck, if_spared) => if change.place.can_precede(edge) {
-      if_struck.is_met()
-    } else {
-      if_spared.is_met()
-    }
+    :pass(change, _, if_struck, _) if change.place.can_precede(edge) => if_struck.is_met()
+    :pass(_, _, _, if_spared) => if_spared.is_met()
   }
 }
 
 // What's left to do after one more letter.
 fn Goal.after(self, letter: u8) -> Goal {
+  claim is_left(result, self, [letter])
+
   match self {
     :spell(wanted) if wanted.first() == letter => :spell(wanted[1..])
     :spell(_) | :hopeless => :hopeless
@@ -44,40 +107,134 @@ fn Goal.after(self, letter: u8) -> Goal {
       struck = if is_primed and change.sounds.has(letter) {
         below.after_all(change.outcome(letter))
       } else {
-        spared
+        copy spared
       }
 
-      if struck is :hopeless and spared is :hopeless { return :hopeless }
-      :pass(change, change.place.can_follow(letter), struck, spared)
+      next = Goal.pass(change, change.place.can_follow(letter), struck, spared)
+      prove every rest: Rest {
+        next.accepts(rest.letters) == @accepts([letter] + rest.letters)
+      } by {
+        spec leaving = changed_rest(change, change.place.can_follow(letter), rest.letters)
+        spec whole = changed_rest(change, is_primed, [letter] + rest.letters)
+        prove ([letter] + rest.letters)[1..] == rest.letters
+        prove @accepts([letter] + rest.letters) == below.accepts(whole)
+        if is_primed
+            and change.sounds.has(letter)
+            and change.place.can_precede(rest.letters.first() else edge) {
+          prove whole == change.outcome(letter) + leaving
+          use_left(struck, below, change.outcome(letter), leaving)
+        } else {
+          prove whole == [letter] + leaving
+          use_left(spared, below, [letter], leaving)
+        }
+      }
+
+      if struck is :hopeless and spared is :hopeless { :hopeless } else { next }
     }
   }
 }
 
 fn Goal.after_all(self, letters: [u8]) -> Goal {
+  claim is_left(result, self, letters)
+
   first = letters.first() else return self
-  @after(first).after_all(letters[1..])
+  next = @after(first)
+  last = next.after_all(letters[1..])
+  proof chain_left(last, next, self, [first], letters[1..])
+  prove [first] + letters[1..] == letters
+  last
+}
+
+// The beginning has `size` letters, and leaves `goal` of what `whole` asks for.
+spec fn leaves(whole: Goal, beginning: Str, size: Int, goal: Goal) -> Bool {
+  beginning.size == size
+    and (every letter in beginning.bytes { letter is 'a'..='z' })
+    and is_left(goal, whole, beginning.bytes)
+}
+
+spec fn can_end_with(beginnings: Map<Goal, Text>, rest: [u8]) -> Bool {
+  any goal, _ in beginnings { goal.accepts(rest) }
 }
 
 // Finds one of the shortest words that the course turns into the message, if there's any.
 pub fn shortest_source(course: [Change], message: Str) -> Word? {
+  claim if result is some(word) {
+    carried(course, word.bytes) == message.bytes
+  } else {
+    every word: Word { carried(course, word.bytes) != message.bytes }
+  }
+
+  whole = Goal(course, message)
+  prove every word: Word {
+    whole.accepts(word.bytes) == (carried(course, word.bytes) == message.bytes)
+  } by {
+    spec rest = Rest { letters: word.bytes }
+    prove whole.accepts(rest.letters) == (carried(course, rest.letters) == message.bytes)
+  }
+
   var beginnings = Map<Goal, Text>()
-  beginnings[Goal(course, message)] = ""
-  for _ in 0..max_letters {
-    beginnings = lengthen(beginnings)
-    for goal, word in beginnings {
+  beginnings[whole] = ""
+  for size in 0..max_letters {
+    invariant every goal, beginning in beginnings { leaves(whole, beginning, size, goal) }
+
+    // No word that would do has been passed over.
+    invariant every word: Word {
+      if whole.accepts(word.bytes) {
+        word.size > size and can_end_with(beginnings, word.bytes[size..])
+      }
+    }
+
+    longer = lengthen(beginnings, whole, size)
+    prove every word: Word {
+      if whole.accepts(word.bytes) { can_end_with(longer, word.bytes[size + 1..]) }
+    } by {
+      if whole.accepts(word.bytes) {
+        prove word.bytes[size..] == [word.bytes[size]] + word.bytes[size + 1..]
+      }
+    }
+
+    for goal, word in longer {
+      invariant every tried, _ in longer { _rest.has(tried) or not tried.accepts([]) }
+
+      proof use_left(goal, whole, word.bytes, [])
       if goal.is_met() { return word }
     }
+
+    beginnings = longer
   }
 
   none
 }
 
 // Adds a letter to each beginning in every way, and keeps the first that leaves each goal.
-fn lengthen(beginnings: Map<Goal, Text>) -> Map<Goal, Text> {
+fn lengthen(beginnings: Map<Goal, Text>, whole: Goal, size: Int) -> Map<Goal, Text> {
+  proved require every goal, beginning in beginnings { leaves(whole, beginning, size, goal) }
+  claim every goal, beginning in result { leaves(whole, beginning, size + 1, goal) }
+  claim every letter: u8 {
+    every rest: [u8] {
+      if letter is 'a'..='z' and can_end_with(beginnings, [letter] + rest) {
+        can_end_with(result, rest)
+      }
+    }
+  }
+
   var longer = Map<Goal, Text>()
   for goal, beginning in beginnings {
-    for letter in "abcdefghijklmnopqrstuvwxyz".bytes {
+    invariant every next, word in longer { leaves(whole, word, size + 1, next) }
+    invariant every done, _ in beginnings { _rest.has(done) or is_followed(done, 'z' + 1, longer) }
+
+    spec earlier = longer
+    for letter in u8('a')..='z' {
+      invariant every next, word in longer { leaves(whole, word, size + 1, next) }
+      invariant every next, _ in earlier { longer.has(next) }
+      invariant is_followed(goal, letter, longer)
+
       next = goal.after(letter)
+      proof chain_left(next, goal, whole, beginning.bytes, [letter])
+      prove every rest: [u8] { next.accepts(rest) == goal.accepts([letter] + rest) } by {
+        use_left(next, goal, [letter], rest)
+      }
+
       if next is not :hopeless and not longer.has(next) {
         longer[next] = "{beginning}{Char(letter)}"
       }
@@ -85,4 +242,12 @@ fn lengthen(beginnings: Map<Goal, Text>) -> Map<Goal, Text> {
   }
 
   longer
+}
+
+spec fn is_followed(goal: Goal, until: Int, longer: Map<Goal, Text>) -> Bool {
+  every letter: u8 {
+    every rest: [u8] {
+      if 'a' <= letter < until and goal.accepts([letter] + rest) { can_end_with(longer, rest) }
+    }
+  }
 }

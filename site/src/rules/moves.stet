@@ -5,6 +5,7 @@ import ./change { Change }
 import ./game { Game }
 import ./label_hint { LabelHint }
 import ./puzzle { Puzzle }
+import ./score { hints_used, later_whispers_are_free, stars_won, whisper_allowance, whispers_used }
 import ./word { Word }
 
 pub type Move =
@@ -37,22 +38,56 @@ pub fn replay(puzzle: Puzzle, moves: [Move]) -> Game {
     == moves.filter(move => move is :whisper(village, _) and puzzle.river.has(village))
 
   var game = Game(puzzle)
-  for move in moves {
-    match move {
-      :whisper(village, said) if game.puzzle.river.has(village) => game.whisper(village, said)
-      :check(village) if game.puzzle.river.has(village) => game.check(village)
-      :pencil(village, part, label) => game.pencil(village, part, label)
-      :hint(village) => game.take_hint(village)
-      :cross_off(village, part, label) => game.cross_off(village, part, label)
-      :restore(village, part, label) => game.restore(village, part, label)
-      :label_hint(village, hint) if game.puzzle.river.has(village) =>
-        game.take_label_hint(village, hint)
-      :own_message(village, source) if game.puzzle.river.has(village) =>
-        game.set_own(village, source)
-      :own_hint => game.take_own_hint()
-      else => continue
-    }
-  }
+  for move in moves { make(edit game, move) }
 
   game
+}
+
+fn make(edit game: Game, move: Move) {
+  // No move after the win changes the score, and a message of the player's own never does.
+  claim if old game.is_won() or move is :own_message(_, _) | :own_hint {
+    has_same_score(old game, game)
+  }
+
+  // That message stands until another is set, and is delivered by just the words that arrive as it
+  // from its village in the meantime.
+  claim if move is not :own_message(_, _) {
+    game.own?.request == (old game).own?.request
+      and game.is_own_delivered() == (old game.is_own_delivered() or delivers_own(old game, move))
+  }
+
+  claim if move is :own_message(_, _) { game == old game or not game.is_own_delivered() }
+
+  spec before = game
+  match move {
+    :whisper(village, said) if game.puzzle.river.has(village) => game.whisper(village, said)
+    :check(village) if game.puzzle.river.has(village) => game.check(village)
+    :pencil(village, part, label) => game.pencil(village, part, label)
+    :hint(village) => game.take_hint(village)
+    :cross_off(village, part, label) => game.cross_off(village, part, label)
+    :restore(village, part, label) => game.restore(village, part, label)
+    :label_hint(village, hint) if game.puzzle.river.has(village) =>
+      game.take_label_hint(village, hint)
+    :own_message(village, source) if game.puzzle.river.has(village) => game.set_own(village, source)
+    :own_hint => game.take_own_hint()
+    else => {}
+  }
+
+  proof if before.is_won() { later_whispers_are_free(before, game) }
+}
+
+spec fn has_same_score(before: Game, after: Game) -> Bool {
+  after.is_won() == before.is_won()
+    and after.rejections == before.rejections
+    and whispers_used(after) == whispers_used(before)
+    and whisper_allowance(after) == whisper_allowance(before)
+    and hints_used(after) == hints_used(before)
+    and stars_won(after) == stars_won(before)
+}
+
+spec fn delivers_own(game: Game, move: Move) -> Bool {
+  game.own is some(own)
+    and move is :whisper(village, said)
+    and village == own.request.village
+    and game.puzzle.river.echo(village, said) == own.request.message.bytes
 }

@@ -14,6 +14,15 @@ pub type Refusal = gets_through | out_of_reach
 pub fn choose_source(river: River, village: Int, message: Word) -> Word {
   require river.has(village)
 
+  claim if succeeds { river.echo(village, result) == message.bytes }
+
+  // A word is refused only if it needs no garbling, or if nothing that can be typed would deliver
+  // it.
+  spec gets_through = river.echo(village, message) == message.bytes
+  spec is_in_reach = any word: Word { river.echo(village, word) == message.bytes }
+  claim succeeds == (is_in_reach and not gets_through)
+  claim (fails Refusal.gets_through) == gets_through
+
   if river.hear(village, message) == message { fail Refusal.gets_through }
 
   // The partial search goes first, since it spares the letters that it can, and so needs fewer
@@ -34,6 +43,12 @@ pub spec fn is_puzzling(river: River, request: Request) -> Bool {
 // Asks for whatever the river makes of a word, unless that would be no puzzle.
 pub fn request_from(river: River, village: Int, source: Word) -> Request? {
   require river.has(village)
+
+  claim (result is not none)
+    == any message: Word { is_puzzling(river, Request { village, source, message }) }
+  claim if result is some(request) {
+    is_puzzling(river, request) and request.village == village and request.source == source
+  }
 
   message = try Word.of(river.hear(village, source))
   if river.hear(village, message) == message { return none }

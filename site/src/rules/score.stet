@@ -42,6 +42,31 @@ pub fn whispers_used(game: Game) -> Int {
   game.notes[..counted].count(note => note.purpose != :evidence)
 }
 
+pub proof fn later_whispers_are_free(won: Game, later: Game) {
+  require won.is_won() and later.is_won() and later.puzzle == won.puzzle
+  require later.notes.starts_with(won.notes)
+  claim whispers_used(later) == whispers_used(won)
+
+  prove every request in won.puzzle.requests {
+    won.notes.find_where(note => note.delivers(request)) is not none
+  }
+
+  prove every request in won.puzzle.requests {
+    later.notes.find_where(note => note.delivers(request))
+      == won.notes.find_where(note => note.delivers(request))
+  }
+
+  spec before =
+    won.puzzle.requests.filter_map(request => won.notes.find_where(note => note.delivers(request)))
+  spec after = later.puzzle.requests.filter_map(
+    request => later.notes.find_where(note => note.delivers(request))
+  )
+  prove before == after
+  prove before.max() is some(last)
+    and 0 <= last < won.notes.size
+    and later.notes[..last + 1] == won.notes[..last + 1]
+}
+
 // A hint about labels is free if it only repeats a word or a labeling.
 pub fn hints_used(game: Game) -> Int {
   game.hints.size + game.advice.count(given => not given.is_repeat)
