@@ -107,6 +107,9 @@ pub Change is Json
 
 // What one of the change's sounds turns into, when it's in the right place.
 pub fn Change.outcome(self, sound: u8) -> List<u8> {
+  proved require @sounds.has(sound)
+  claim never panics
+
   match @effect {
     :becomes(others) => [others[@sounds.find(sound) else panic("not one of its sounds")]]
     :drops => []
@@ -148,6 +151,7 @@ pub spec fn changed_rest(change: Change, is_primed: Bool, rest: [u8]) -> [u8] {
   made + changed_rest(change, change.place.can_follow(letter), rest[1..])
 }
 
+// A word can be cut anywhere, and the rest of it changed by itself.
 pub proof fn splits_at(change: Change, letters: [u8], done: Int) {
   require 0 <= done <= letters.size
   claim changed(change, letters)

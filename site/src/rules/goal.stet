@@ -1,7 +1,7 @@
 // Decides whether any word that can be typed reaches the sea as a given message. There are too many
 // words to try, so it spells them a letter at a time, and follows only one of the beginnings that
 // leave the same thing to be done.
-import ./change { Change, changed, changed_rest, edge, is_letters, splits_at }
+import ./change { Change, changed, changed_rest, edge, splits_at }
 import ./course { carried, carries_on }
 import ./word { Word, max_letters }
 
@@ -15,6 +15,7 @@ type Goal =
   // place can follow that letter.
   | pass(change: Change, is_primed: Bool, if_struck: Goal, if_spared: Goal)
 
+// Whether a word that goes on with just these letters meets the goal.
 spec fn Goal.accepts(self, rest: [u8]) -> Bool {
   match self {
     :hopeless => false
@@ -38,25 +39,6 @@ spec fn is_left(later: Goal, earlier: Goal, said: [u8]) -> Bool {
   }
 }
 
-proof fn use_left(later: Goal, earlier: Goal, said: [u8], letters: [u8]) {
-  require is_left(later, earlier, said)
-  claim later.accepts(letters) == earlier.accepts(said + letters)
-
-  spec rest = Rest { letters }
-  prove later.accepts(rest.letters) == earlier.accepts(said + rest.letters)
-}
-
-proof fn chain_left(last: Goal, middle: Goal, first: Goal, one: [u8], other: [u8]) {
-  require is_left(middle, first, one) and is_left(last, middle, other)
-  claim is_left(last, first, one + other)
-
-  prove every rest: Rest {
-    last.accepts(rest.letters) == first.accepts(one + other + rest.letters)
-  } by {
-    use_left(middle, first, one, other + rest.letters)
-  }
-}
-
 fn Goal.new(course: [Change], message: Str) -> Goal {
   claim every rest: Rest {
     result.accepts(rest.letters) == (carried(course, rest.letters) == message.bytes)
@@ -72,9 +54,6 @@ fn Goal.new(course: [Change], message: Str) -> Goal {
     carries_on(course, 1, rest.letters)
     splits_at(change, rest.letters, 0)
     spec leaving = Rest { letters: changed(change, rest.letters) }
-    prove leaving.letters == changed_rest(change, change.place.can_follow(edge), rest.letters)
-    prove carried(course[..1], rest.letters) == leaving.letters
-    prove goal.accepts(rest.letters) == was_below.accepts(leaving.letters)
     prove was_below.accepts(leaving.letters)
       == (carried(course[1..], leaving.letters) == message.bytes)
   }
@@ -113,20 +92,6 @@ fn Goal.after(self, letter: u8) -> Goal {
       next = Goal.pass(change, change.place.can_follow(letter), struck, spared)
       prove every rest: Rest {
         next.accepts(rest.letters) == @accepts([letter] + rest.letters)
-      } by {
-        spec leaving = changed_rest(change, change.place.can_follow(letter), rest.letters)
-        spec whole = changed_rest(change, is_primed, [letter] + rest.letters)
-        prove ([letter] + rest.letters)[1..] == rest.letters
-        prove @accepts([letter] + rest.letters) == below.accepts(whole)
-        if is_primed
-            and change.sounds.has(letter)
-            and change.place.can_precede(rest.letters.first() else edge) {
-          prove whole == change.outcome(letter) + leaving
-          use_left(struck, below, change.outcome(letter), leaving)
-        } else {
-          prove whole == [letter] + leaving
-          use_left(spared, below, [letter], leaving)
-        }
       }
 
       if struck is :hopeless and spared is :hopeless { :hopeless } else { next }
@@ -138,11 +103,7 @@ fn Goal.after_all(self, letters: [u8]) -> Goal {
   claim is_left(result, self, letters)
 
   first = letters.first() else return self
-  next = @after(first)
-  last = next.after_all(letters[1..])
-  proof chain_left(last, next, self, [first], letters[1..])
-  prove [first] + letters[1..] == letters
-  last
+  @after(first).after_all(letters[1..])
 }
 
 // The beginning has `size` letters, and leaves `goal` of what `whole` asks for.
@@ -167,14 +128,12 @@ pub fn shortest_source(course: [Change], message: Str) -> Word? {
   whole = Goal(course, message)
   prove every word: Word {
     whole.accepts(word.bytes) == (carried(course, word.bytes) == message.bytes)
-  } by {
-    spec rest = Rest { letters: word.bytes }
-    prove whole.accepts(rest.letters) == (carried(course, rest.letters) == message.bytes)
   }
 
   var beginnings = Map<Goal, Text>()
   beginnings[whole] = ""
   for size in 0..max_letters {
+    // Each beginning is filed under what it leaves to be done.
     invariant every goal, beginning in beginnings { leaves(whole, beginning, size, goal) }
 
     // No word that would do has been passed over.
@@ -184,7 +143,7 @@ pub fn shortest_source(course: [Change], message: Str) -> Word? {
       }
     }
 
-    longer = lengthen(beginnings, whole, size)
+    longer = lengthen(beginnings, proof_only(whole), proof_only(size))
     prove every word: Word {
       if whole.accepts(word.bytes) { can_end_with(longer, word.bytes[size + 1..]) }
     } by {
@@ -196,7 +155,6 @@ pub fn shortest_source(course: [Change], message: Str) -> Word? {
     for goal, word in longer {
       invariant every tried, _ in longer { _rest.has(tried) or not tried.accepts([]) }
 
-      proof use_left(goal, whole, word.bytes, [])
       if goal.is_met() { return word }
     }
 
@@ -207,7 +165,11 @@ pub fn shortest_source(course: [Change], message: Str) -> Word? {
 }
 
 // Adds a letter to each beginning in every way, and keeps the first that leaves each goal.
-fn lengthen(beginnings: Map<Goal, Text>, whole: Goal, size: Int) -> Map<Goal, Text> {
+fn lengthen(
+  beginnings: Map<Goal, Text>,
+  whole: ProofOnly<Goal>,
+  size: ProofOnly<Int>,
+) -> Map<Goal, Text> {
   proved require every goal, beginning in beginnings { leaves(whole, beginning, size, goal) }
   claim every goal, beginning in result { leaves(whole, beginning, size + 1, goal) }
   claim every letter: u8 {
@@ -220,20 +182,15 @@ fn lengthen(beginnings: Map<Goal, Text>, whole: Goal, size: Int) -> Map<Goal, Te
 
   var longer = Map<Goal, Text>()
   for goal, beginning in beginnings {
-    invariant every next, word in longer { leaves(whole, word, size + 1, next) }
     invariant every done, _ in beginnings { _rest.has(done) or is_followed(done, 'z' + 1, longer) }
 
     spec earlier = longer
     for letter in u8('a')..='z' {
-      invariant every next, word in longer { leaves(whole, word, size + 1, next) }
       invariant every next, _ in earlier { longer.has(next) }
       invariant is_followed(goal, letter, longer)
 
       next = goal.after(letter)
-      proof chain_left(next, goal, whole, beginning.bytes, [letter])
-      prove every rest: [u8] { next.accepts(rest) == goal.accepts([letter] + rest) } by {
-        use_left(next, goal, [letter], rest)
-      }
+      prove every rest: [u8] { next.accepts(rest) == goal.accepts([letter] + rest) }
 
       if next is not :hopeless and not longer.has(next) {
         longer[next] = "{beginning}{Char(letter)}"
@@ -244,6 +201,7 @@ fn lengthen(beginnings: Map<Goal, Text>, whole: Goal, size: Int) -> Map<Goal, Te
   longer
 }
 
+// Nothing that `goal` accepts has been lost, if it begins with a letter before `until`.
 spec fn is_followed(goal: Goal, until: Int, longer: Map<Goal, Text>) -> Bool {
   every letter: u8 {
     every rest: [u8] {
