@@ -4,7 +4,7 @@ A puzzle about how words change. Each stretch of a river mispronounces things in
 
 1. **Whisper** a made-up word, of up to ten letters, at any village.
 2. **Label** each stretch with the change that you think it makes, and check your labels from the sea upward. You can cross labels off, and ask for hints.
-3. **Deliver** the messages that the ship then asks for, by finding words that the river will turn into them.
+3. **Deliver** the messages that the ship then asks for, by finding words that the river will turn into them. After that you can ask for a message of your own.
 
 There are seven rivers made by hand, a new one each day, and any number of wild ones, each with an address that can be shared. The 26 sound changes are simplified from ones that real languages went through. Games are saved in the browser.
 
@@ -72,7 +72,7 @@ These hold for every river and every list of moves. They're about the files in s
 - **A rejected label comes with a word that exposes the difference.** The word can be typed, and at the mouth it comes out differently from what the rejected labels predict. The same wrong guess is never counted twice.
 - **Checking accepts the true labels and no others.**
 - Labels are checked from the sea upward. None is confirmed or rejected until the water below it is confirmed, and after that it doesn't have to wait.
-- No move undoes a confirmed label, or takes away a note, a rejection or a hint. Only starting over does.
+- No move undoes a confirmed label, or takes away a note, a rejection or a hint. Only starting over does, except that a message of your own takes its hints with it when it's replaced.
 - What "your map" predicts follows every label on the way down, in order, and needs them all. If they're all true, it's what the mouth says. Comparing it with a note is done by the page.
 
 **Crossing off, and hints about labels**
@@ -89,6 +89,14 @@ These hold for every river and every list of moves. They're about the files in s
 - **Every requested message is produced from a word that can really be typed.** Once the river is labeled, whispering that word delivers it, and so does any other that arrives the same from that village.
 - No message counts until every label is confirmed. A game is won just when the player has whispered a word for each message, at its village, that the river turns into it.
 - Each message has its own hints, and a hint is counted only if it shows one more. They lead back from the message in pairs: a change on the way, and then a spelling that it turns into the message, or into the spelling before. Every spelling would get the message through from that stretch. The last can be typed, and delivers the message.
+
+**A message of your own**
+
+- **No move after the win changes the stars, the counts beside them, or that the river is won.** Before the win, no such message can be set.
+- **It's delivered just when a word whispered at its village, since it was set, arrives as it.** It stands until another is set, which starts undelivered and with no hint shown.
+- **It can always be delivered, and never by whispering it as it is,** even if it's read from a logbook that was tampered with.
+- **A word that can be whispered is refused just when it gets through as it is, or when no word of up to ten letters arrives as it,** and with the right one of those reasons. So the search never gives up on a word that's possible.
+- Its hints lead back as a river's message's do, one more for each press, and don't run out until they've spelled a word that delivers it.
 
 **Stars and saved games**
 
@@ -108,11 +116,12 @@ It's proved that these checks refuse just those, and that nothing can be built w
 - That an address keeps its river. Tests pin the villages, stretches, labels on offer and messages of the seven rivers and 134 wild ones, and open a game that the first version saved.
 - That following the hints from any state labels the river with no further rejection. Tests do it after random play, and compare each hint with a slow model, down to how many labelings fit and which word rules each label out.
 - That five offered words at most settle any village of the seven rivers, and how long a hint stays in view.
-- That a saved game's labels, crosses, checks and hints are replayed in order. For its whispers, that's proved.
+- That a saved game's labels, crosses, checks, hints and own messages are replayed in order. For its whispers, that's proved.
+- That the search for a word behind a message of your own ends, and doesn't panic.
 - That a move, a game or a score that can't be read costs the player nothing else in the logbook. The next save leaves that part out, and the browser keeps the text that had it under `logbook.replaced`, or `logbook.unread` if none of it could be read.
 - Everything on the page: that it passes the rules the right village and river, shows what they worked out, keeps a word hidden on unconfirmed water, survives reloads and a second tab, and fits a phone. The tests play every one of the seven rivers to its end. They check which word the voice is given, but nobody has listened to it.
 
-A press of Hint was timed by hand, in Chromium, at The Hearsay's upper waterfall, which has 196 pairs. It took about 35 ms, and about 0.5 s with a thousand words in the notebook that told nothing.
+A press of Hint was timed by hand, in Chromium, at The Hearsay's upper waterfall, which has 196 pairs. It took about 35 ms, and about 0.5 s with a thousand words in the notebook that told nothing. A press of "Ask for it" added about 5 ms, for the longest search that six awkward words gave on the first 1,500 wild rivers.
 
 ### Decided where the brief is silent
 
@@ -124,6 +133,9 @@ A press of Hint was timed by hand, in Chromium, at The Hearsay's upper waterfall
 - A repeated word or labeling is free even if other hints came between. Restoring and crossing off always count.
 - A confirmed stretch doesn't show its crosses.
 - Like any other move, a cross or a hint makes a word that's afloat arrive at once.
+- A message of your own is saved as a word that arrives as it, which its hints spell out. Where several would do, they spell a short one.
+- Opening a won river puts the player at the village of their own message, if it's still wanted, so that its hints show. Elsewhere the request has a button that leads there.
+- A word that's afloat when a message is set was whispered before it, and doesn't deliver it.
 - The bubble at the mouth repeats the latest whisper from any village, and names that village.
 - A river has three stars: for no wrong labels, for no hints, and for using at most two whispers for each stretch and each message.
 
@@ -131,10 +143,10 @@ A press of Hint was timed by hand, in Chromium, at The Hearsay's upper waterfall
 
 | In site/src | What it has |
 |-|-|
-| rules/ | The game, with no vars or views. Read change, course, river, puzzle, game, deduction and label_hint, in that order |
+| rules/ | The game, with no vars or views. Read change, course, river, puzzle, game, deduction, label_hint, own_message and goal, in that order |
 | play.stet | The page's state. Only the moves are saved, and the game is replayed from them. A hint about labels is saved with what it said |
 | map/ | The river's layout, and the picture of it |
-| panel/ | The form, the labels, their hints, the notebook and the messages |
+| panel/ | The form, the labels, their hints, the notebook, the messages and the box for one of your own |
 
 A wild river is made from its number, so editing the changes, the test words or the vocabulary changes those rivers, under any games that were saved on them. rules/pinned.tests fails if one of its rivers changes.
 
