@@ -60,7 +60,10 @@ These must always hold:
 
 ### Proved
 
-These hold for every river and every list of moves. They're about the files in site/src/rules, and only about calls that return. Replaying a game and working out its hints are proved not to panic, given room on the stack for a call at each village. That leaves out an overflow in the count that ranks a hint's words. Nothing else is proved not to panic.
+These hold for every river and every list of moves. They share two gaps:
+
+- They're about the rules, in site/src/rules. It's only tested that a press reaches the right rule, and that the page shows its answer.
+- They say nothing of a step that crashes or never ends. Replaying a game and working out its hints are proved not to crash, short of running out of stack or overflowing the count that ranks a hint's words. Making a river, and searching for a word behind a message of your own, are not.
 
 **The river**
 
@@ -71,41 +74,43 @@ These hold for every river and every list of moves. They're about the files in s
 
 - **A rejected label comes with a word that exposes the difference.** The word can be typed, and at the mouth it comes out differently from what the rejected labels predict. The same wrong guess is never counted twice.
 - **Checking accepts the true labels and no others.**
-- Labels are checked from the sea upward. None is confirmed or rejected until the water below it is confirmed, and after that it doesn't have to wait.
-- No move undoes a confirmed label, or takes away a note, a rejection or a hint. Only starting over does, except that a message of your own takes its hints with it when it's replaced.
-- What "your map" predicts follows every label on the way down, in order, and needs them all. If they're all true, it's what the mouth says. Comparing it with a note is done by the page.
+- Labels are checked from the sea upward. A village's labels can be checked as soon as the water below it is confirmed, and never before.
+- No move undoes a confirmed label, or takes away a note, a rejection or a hint. The exceptions are starting over, which clears them all, and replacing a message of your own, which clears its hints.
+- "Your map" predicts a word by applying your labels in order, once every stretch on the way down has one. If they're all true, it predicts what the mouth says.
 
 **Crossing off, and hints about labels**
 
 - **Crossing off and restoring change only that village's marks.** So they change nothing that's heard, no check's verdict on a labeling, and no star. A cross keeps to its own stretch, and a label is never both penciled and crossed off there.
 - **A hint never crosses off a true label or pencils a false one,** even if it's read from a logbook that was tampered with.
 - **A hint uses only what the player could know.** Two games with the same labels on offer, confirmed water, notebook and marks at a village get the same hint there, whatever else their rivers do.
-- A village has a hint to give just when it's unconfirmed and the water below it is confirmed. If any crossed-off labels aren't ruled out, it restores just those. Otherwise, if any ruled-out labels aren't crossed off, it crosses off just those. Picking out the village's own words from all the notes is only tested.
-- Whispering a word that's offered exposes a labeling that fitted until then, and checking a labeling that's penciled confirms it. That these steps add up to a labeled river is only tested.
+- A village has a hint to give just when it's unconfirmed and the water below it is confirmed. If any crossed-off labels aren't ruled out, it restores just those. Otherwise, if any ruled-out labels aren't crossed off, it crosses off just those. That it's given the village's whole notebook and its crosses to work from is only tested.
+- Whispering the word that a hint offers rules out a labeling that fitted until then. Checking the labels that a hint pencils in confirms them. That these steps add up to a labeled river is only tested.
 - A hint about labels touches no other village, and no note, rejection or message's hint.
 
 **Messages and their hints**
 
 - **Every requested message is produced from a word that can really be typed.** Once the river is labeled, whispering that word delivers it, and so does any other that arrives the same from that village.
-- No message counts until every label is confirmed. A game is won just when the player has whispered a word for each message, at its village, that the river turns into it.
-- Each message has its own hints, and a hint is counted only if it shows one more. They lead back from the message in pairs: a change on the way, and then a spelling that it turns into the message, or into the spelling before. Every spelling would get the message through from that stretch. The last can be typed, and delivers the message.
+- A game is won just when each message has arrived, from a word whispered at its village after every label was confirmed. An earlier whisper doesn't count.
+- Each message has its own hints, and a press is counted only if it shows a new one.
+- Those hints work upstream in pairs: a change on the way, and then a spelling that would get the message through from that stretch. The last spelling can be typed, and delivers the message.
 
 **A message of your own**
 
-- **No move after the win changes the stars, the counts beside them, or that the river is won.** Before the win, no such message can be set.
-- **It's delivered just when a word whispered at its village, since it was set, arrives as it.** It stands until another is set, which starts undelivered and with no hint shown.
+- **No move after the win changes the stars, the counts beside them, or that the river is won.** Before the win, you can't set a message of your own.
+- **Your message is delivered just when a word whispered at its village, since it was set, arrives as it.** It stands until another is set, which starts undelivered and with no hint shown.
 - **It can always be delivered, and never by whispering it as it is,** even if it's read from a logbook that was tampered with.
-- **A word that can be whispered is refused just when it gets through as it is, or when no word of up to ten letters arrives as it,** and with the right one of those reasons. So the search never gives up on a word that's possible.
-- Its hints lead back as a river's message's do, one more for each press, and don't run out until they've spelled a word that delivers it.
+- **A word of one to ten letters is refused just when it gets through as it is, or when no such word arrives as it.** The refusal gives the right one of those two reasons.
+- Its hints work like those for the river's messages. Each press shows one more, until they've spelled a word that delivers it.
 
 **Stars and saved games**
 
-- A won game gets each of the three stars, described below, whose condition it meets, and an unfinished one gets none. The word that comes with a rejection is free, and so is any whisper after the win. Which hints are free repeats is only tested.
-- Recording a move or starting over touches no other river, and never lowers a river's best stars. That's of the logbook as it was read, and reading it is only tested.
+- A won game earns a star for each of these: no wrong labels, no counted hints, and at most two whispers for each stretch and each message. An unfinished game earns none. Which hints about labels are counted, and which are free repeats, is only tested.
+- The word that comes with a rejection isn't counted as a whisper, and nor is any whisper after the win.
+- Making a move or starting over touches no other river, and never lowers a river's best stars. Reading the saved games back from the browser is only tested.
 
 ### Checked as a river is built
 
-A river is refused unless its true labels are on offer, and every wrong labeling of each village's water can be exposed by a word. A puzzle is refused unless it has at least one message and at most one for each village, none of them silent or the same as the word that it's made from.
+A river is refused unless its true labels are on offer, and every wrong labeling of each village's water can be exposed by one of a fixed list of test words. A puzzle is refused unless it has at least one message and at most one for each village, none of them silent or the same as the word that it's made from.
 
 It's proved that these checks refuse just those, and that nothing can be built without passing them. That the rivers on offer do pass is only tested. One that didn't would panic when it was opened.
 
@@ -116,7 +121,8 @@ It's proved that these checks refuse just those, and that nothing can be built w
 - That an address keeps its river. Tests pin the villages, stretches, labels on offer and messages of the seven rivers and 134 wild ones, and open a game that the first version saved.
 - That following the hints from any state labels the river with no further rejection. Tests do it after random play, and compare each hint with a slow model, down to how many labelings fit and which word rules each label out.
 - That five offered words at most settle any village of the seven rivers, and how long a hint stays in view.
-- That a saved game's labels, crosses, checks, hints and own messages are replayed in order. For its whispers, that's proved.
+- That capitals and surrounding spaces are forgiven in what's typed, and that anything but one to ten letters is refused with the right reason.
+- That labels, crosses, checks, hints and own messages are each acted on, in order, both in play and after a reload. For whispers, that's proved.
 - That the search for a word behind a message of your own ends, and doesn't panic.
 - That a move, a game or a score that can't be read costs the player nothing else in the logbook. The next save leaves that part out, and the browser keeps the text that had it under `logbook.replaced`, or `logbook.unread` if none of it could be read.
 - Everything on the page: that it passes the rules the right village and river, shows what they worked out, keeps a word hidden on unconfirmed water, survives reloads and a second tab, and fits a phone. The tests play every one of the seven rivers to its end. They check which word the voice is given, but nobody has listened to it.
