@@ -46,6 +46,11 @@ pub fn ask_for(tab: BrowserTab, village: Str, message: Str) {
   tab.click("Ask for it")
 }
 
+pub fn start_over(tab: BrowserTab) {
+  tab.click("Start over")
+  tab.click("Wipe my notes")
+}
+
 pub fn label_the_prattle(tab: BrowserTab) {
   confirm(tab, "Chinwag to the sea", "drop h everywhere")
   confirm(tab, "Earshot to Chinwag", "drop vowel at the end")

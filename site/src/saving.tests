@@ -1,5 +1,7 @@
-import test_tabs { css, open_tab, wait }
-import ./player { confirm, notes, pencil, start_whisper, tags, whisper, win_the_prattle }
+import test_tabs { BrowserTab, css, open_tab, wait }
+import ./player {
+  confirm, notes, pencil, stars, start_over, start_whisper, tags, whisper, win_the_prattle,
+}
 
 with test_tabs
 
@@ -77,6 +79,86 @@ test "the river can be played when nothing can be saved" {
   whisper(tab, "Chinwag", "aha")
   whisper(tab, "Chinwag", "oho")
   expect notes(tab) == ["oho → oo", "aha → aa"]
+}
+
+const warning = "couldn't be saved"
+
+fn notes_at(tab: BrowserTab, village: Str) -> List<Text> {
+  tab.type("Village", village)
+  notes(tab)
+}
+
+// Opens The Prattle, and whispers "hat" while there's no room to save it.
+fn tab_with_unsaved_hat() -> BrowserTab {
+  tab = open_tab("/?river=prattle")
+  tab.set_storage_full(true)
+  whisper(tab, "Chinwag", "hat")
+  expect tab.has_text(css("body"), warning)
+  tab.set_storage_full(false)
+  tab
+}
+
+test "once there's room, a game is saved whole, though another tab has saved in the meantime" {
+  tab = tab_with_unsaved_hat()
+  tab.click("Dismiss")
+  whisper(open_tab("/?river=tattle"), "Inkling", "bad")
+  win_the_prattle(tab)
+  tab.reload()
+  expect stars(tab) == ["No wrong labels", "3 of 10 whispers", "No hints"]
+  expect tab.attribute(css(".finale .star-row"), "aria-label") == "3 of 3 stars"
+  expect notes_at(tab, "Chinwag") == ["hat → at"]
+  tab.visit("/?river=tattle")
+  expect notes_at(tab, "Inkling") == ["bad → bat"]
+}
+
+test "a late save doesn't bring back a river that another tab has started over" {
+  other = open_tab("/?river=tattle")
+  whisper(other, "Inkling", "bad")
+  tab = tab_with_unsaved_hat()
+  start_over(other)
+  other.close()
+  whisper(tab, "Chinwag", "aha")
+  expect not tab.has_text(css("body"), warning)
+  tab.reload()
+  expect notes(tab) == ["aha → aa", "hat → at"]
+  tab.visit("/?river=tattle")
+  expect tab.is_disabled("Start over") and notes_at(tab, "Inkling") == []
+}
+
+test "unsaved moves give way to another tab's on the same river, and both tabs go on saving" {
+  tab = tab_with_unsaved_hat()
+  other = open_tab("/?river=prattle")
+  whisper(other, "Chinwag", "oho")
+  expect notes(tab) == ["oho → oo"]
+  whisper(tab, "Chinwag", "aha")
+  for either in [tab, other] {
+    expect notes(either) == ["aha → aa", "oho → oo"]
+    either.reload()
+    expect notes(either) == ["aha → aa", "oho → oo"]
+  }
+}
+
+test "stars that couldn't be saved are kept, even if their game gives way to another tab's" {
+  (tab, other) = (open_tab("/?river=prattle"), open_tab("/?river=prattle"))
+  tab.set_storage_full(true)
+  win_the_prattle(tab)
+  tab.set_storage_full(false)
+  whisper(other, "Chinwag", "oho")
+  whisper(tab, "Chinwag", "aha")
+  other.reload()
+  other.click("Rivers")
+  expect other.attribute(css("nav .star-row"), "aria-label") == "3 of 3 stars"
+}
+
+test "a late save keeps what a frozen tab never heard of, and sets aside what it can't read" {
+  tab = tab_with_unsaved_hat()
+  later = `{"moves":{"tattle":[{"whisper":[1,"bad"]},{"pencil":[0,0,"lisping"]}]},"best_stars":{}}`
+  tab.store(:local, "logbook", later, is_heard: false)
+  whisper(tab, "Chinwag", "aha")
+  tab.reload()
+  expect notes(tab) == ["aha → aa", "hat → at"] and tab.stored(:local, "logbook.replaced") == later
+  tab.visit("/?river=tattle")
+  expect notes_at(tab, "Inkling") == ["bad → bat"]
 }
 
 test "a logbook that can't be read at all is treated as empty, and its text is set aside" {
