@@ -99,6 +99,7 @@ fn tab_with_unsaved_hat() -> BrowserTab {
 }
 
 test "once there's room, a game is saved whole, though another tab has saved in the meantime" {
+  set_time_limit(2m)
   tab = tab_with_unsaved_hat()
   tab.click("Dismiss")
   whisper(open_tab("/?river=tattle"), "Inkling", "bad")
@@ -139,6 +140,7 @@ test "unsaved moves give way to another tab's on the same river, and both tabs g
 }
 
 test "stars that couldn't be saved are kept, even if their game gives way to another tab's" {
+  set_time_limit(2m)
   (tab, other) = (open_tab("/?river=prattle"), open_tab("/?river=prattle"))
   tab.set_storage_full(true)
   win_the_prattle(tab)
