@@ -56,6 +56,19 @@ These must always hold:
 - A message of your own, with its whispers and hints, never changes the stars, the counts beside them, or whether the river is won.
 - It counts as delivered just when a word whispered at its village, since it was set, has arrived as it.
 
+## Saving
+
+If a move can't be saved, the page warns, and the game goes on in that tab. Once there's room, the tab's next move is saved, along with the moves and stars that it couldn't save before. Whatever other tabs saved or started over in the meantime stands. There are three limits:
+
+- If another tab changes a river, this tab's unsaved moves on that river are dropped, though not its stars. Both tabs then show the other's game, and go on saving it.
+- What's unsaved is lost if its tab is closed or reloaded before a later move is saved.
+- A tab that's frozen can't tell that a river was changed and then put back just as it was, as by beginning it and starting over. It keeps its unsaved moves there.
+
+These must always hold:
+
+- While there's room, every new move is saved, whatever failed earlier and whatever other tabs have done, short of the losses that the owner settled.
+- Every saved game opens as it was, with the same stars.
+
 ## The rules that it keeps
 
 ### Proved
@@ -107,6 +120,7 @@ These hold for every river and every list of moves. They share two gaps:
 - A won game earns a star for each of these: no wrong labels, no counted hints, and at most two whispers for each stretch and each message. An unfinished game earns none. Which hints about labels are counted, and which are free repeats, is only tested.
 - The word that comes with a rejection isn't counted as a whisper, and nor is any whisper after the win.
 - Making a move or starting over touches no other river, and never lowers a river's best stars. Reading the saved games back from the browser is only tested.
+- When a tab with unsaved moves catches up with the saved games, it takes each game that was changed there, and keeps its own for every other river. Each river gets the better of the two scores. That it catches up at the right times, and then saves, is only tested.
 
 ### Checked as a river is built
 
@@ -125,6 +139,7 @@ It's proved that these checks refuse just those, and that nothing can be built w
 - That labels, crosses, checks, hints and own messages are each acted on, in order, both in play and after a reload. For whispers, that's proved.
 - That the search for a word behind a message of your own ends, and doesn't panic.
 - That a move, a game or a score that can't be read costs the player nothing else in the logbook. The next save leaves that part out, and the browser keeps the text that had it under `logbook.replaced`, or `logbook.unread` if none of it could be read.
+- That every move is saved while there's room. Two tabs play at random while storage fills and empties, and are compared with a model.
 - Everything on the page: that it passes the rules the right village and river, shows what they worked out, keeps a word hidden on unconfirmed water, survives reloads and a second tab, and fits a phone. The tests play every one of the seven rivers to its end. They check which word the voice is given, but nobody has listened to it.
 
 A press of Hint was timed by hand, in Chromium, at The Hearsay's upper waterfall, which has 196 pairs. It took about 35 ms, and about 0.5 s with a thousand words in the notebook that told nothing. A press of "Ask for it" added about 5 ms, for the longest search that six awkward words gave on the first 1,500 wild rivers.
@@ -150,7 +165,7 @@ A press of Hint was timed by hand, in Chromium, at The Hearsay's upper waterfall
 | In site/src | What it has |
 |-|-|
 | rules/ | The game, with no vars or views. Read change, course, river, puzzle, game, deduction, label_hint, own_message and goal, in that order |
-| play.stet | The page's state. Only the moves are saved, and the game is replayed from them. A hint about labels is saved with what it said |
+| play.stet | The page's state, and saving it. Only the moves are saved, and the game is replayed from them. A hint about labels is saved with what it said |
 | map/ | The river's layout, and the picture of it |
 | panel/ | The form, the labels, their hints, the notebook, the messages and the box for one of your own |
 

@@ -13,8 +13,18 @@ import ./rules/river_id { RiverId, suggest }
 import ./rules/word { Word }
 import ./voice
 
-live saved = storage.slot("logbook", Logbook(), from_text: Logbook.read, on.outside_change: land())
-pub live logbook = @saved.value
+const logbook_key = "logbook"
+
+live saved =
+  storage.slot(logbook_key, Logbook(), from_text: Logbook.read, on.outside_change: land())
+
+pub live logbook = @backlog?.own else @saved.value
+
+// After a save fails, the slot neither takes another tab's logbook nor adds to it. So until one
+// works, this has the logbook that's played here, and the stored one that it's up to date with.
+data Backlog { own: Logbook, stored: Logbook }
+var backlog: Backlog? = none
+live other_tabs = storage.watch(logbook_key, on.outside_change: hear_other_tab())
 
 pub var id: RiverId = addressed_river()
 pub live river_name = @id.name()
@@ -112,7 +122,7 @@ pub fn ask_for_hint() { make(:hint(@village)) }
 pub fn ask_for_label_hint() {
   land()
   (name, played, asked) = (@river_name, @puzzle, @village)
-  @saved.change(it => it.record_label_hint(name, played, asked))
+  save(it => it.record_label_hint(name, played, asked))
 }
 
 // Fails with a Refusal, and makes no move, if the message is no puzzle from this village.
@@ -130,7 +140,7 @@ pub fn whisper(said: Word) {
 
 pub fn start_over(name: Str) {
   land()
-  @saved.change(it => it.start_over(name))
+  save(it => it.start_over(name))
   @village = 0
 }
 
@@ -138,7 +148,42 @@ pub fn start_over(name: Str) {
 fn make(move: Move) {
   land()
   (name, played) = (@river_name, @puzzle)
-  @saved.change(it => it.record(name, played, move))
+  save(it => it.record(name, played, move))
+}
+
+fn save(change: pure fn(edit Logbook)) {
+  // A tab that was frozen may not have heard of another's save.
+  catch_up()
+  if @saved.has_failed {
+    var changed = copy @logbook
+    change(edit changed)
+    @saved.set(changed)
+  } else {
+    @saved.change(change)
+  }
+
+  @backlog = none
+  if @saved.has_failed {
+    @backlog = Backlog { own: @saved.value, stored: read_stored() }
+  }
+}
+
+fn hear_other_tab() {
+  if @backlog is not none { land() }
+  catch_up()
+}
+
+fn catch_up() {
+  if edit @backlog is some(backlog) {
+    stored = read_stored()
+    backlog.own.catch_up(backlog.stored, stored)
+    backlog.stored = stored
+  }
+}
+
+fn read_stored() -> Logbook {
+  text = Storage.get(:local, logbook_key) else return Logbook()
+  Logbook.read(text) else Logbook()
 }
 
 fn land() {

@@ -86,3 +86,37 @@ pub fn Logbook.start_over(edit self, river: Str) {
 
   _ = @moves.swap_remove(river)
 }
+
+// Takes in what other tabs have done to the saved logbook, which was `before` and is `now`.
+pub fn Logbook.catch_up(edit self, before: Logbook, now: Logbook) {
+  // A game that they've changed or started over is taken as they left it. Any other stays as it is
+  // here, with the moves that couldn't be saved.
+  claim every river: Text {
+    is_changed = now.moves_on(river) != before.moves_on(river)
+    @moves_on(river) == if is_changed { now.moves_on(river) } else { (old self).moves_on(river) }
+  }
+
+  // Nobody loses a star, and none is made up.
+  claim keeps_stars(now, self)
+  claim every river, stars in @best_stars {
+    now.best_stars.get(river) == stars or (old @best_stars).get(river) == stars
+  }
+
+  for river, stars in now.best_stars {
+    invariant @moves == old @moves and every done, won in now.best_stars {
+      _rest.has(done) or @best_stars.get(done) is some(best) and best >= won
+    }
+
+    @best_stars[river] = max(stars, @best_stars.get(river) else stars)
+  }
+
+  rivers = before.moves.keys() + now.moves.keys()
+  for i, river in rivers {
+    invariant every name: Text {
+      is_taken = rivers[..i].has(name) and now.moves_on(name) != before.moves_on(name)
+      @moves_on(name) == if is_taken { now.moves_on(name) } else { (old self).moves_on(name) }
+    }
+
+    if now.moves_on(river) != before.moves_on(river) { @moves[river] = now.moves_on(river) }
+  }
+}
