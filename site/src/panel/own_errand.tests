@@ -1,10 +1,11 @@
-import test_tabs { BrowserTab, css, open_tab, wait }
+import test_tabs { BrowserTab, css, open_blank_tab, open_tab, wait }
 import ../player {
   ask_for, confirm, label_the_prattle, stars, start_whisper, whisper, win_the_prattle,
 }
 
 with test_tabs
 
+const intact = "It arrived intact."
 const clean_win: List<Text> = ["No wrong labels", "2 of 10 whispers", "No hints"]
 
 fn won_tab() -> BrowserTab {
@@ -16,7 +17,8 @@ fn won_tab() -> BrowserTab {
 fn asked(tab: BrowserTab) -> List<Text> { tab.texts(css(".asked")) }
 fn clues(tab: BrowserTab) -> List<Text> { tab.texts(css(".clue")) }
 fn heard(tab: BrowserTab) -> List<Text> { tab.texts(css(".mouth .spelling")) }
-fn is_delivered(tab: BrowserTab) -> Bool { tab.is_visible("It arrived intact.") }
+fn is_delivered(tab: BrowserTab) -> Bool { tab.has_text(css(".own"), intact) }
+fn is_remarked_on(tab: BrowserTab) -> Bool { tab.has_text(css(".mouth"), intact) }
 
 test "the box appears when the last of the river's messages arrives" {
   tab = open_tab("/")
@@ -46,6 +48,35 @@ test "it's delivered from its own village, and leaves the stars, the card and th
   expect is_delivered(tab) and asked(tab) == ["kate from Earshot"]
   expect stars(tab) == clean_win and tab.texts(css(".phrase")) == ["“more water”"]
   expect tab.texts(css(".banner > *")) == ["more", "water"]
+}
+
+test "on a phone, the mouth says that it arrived, in view of the box that it was whispered in" {
+  set_time_limit(2m)
+  tab = open_blank_tab()
+  tab.add_touch_screen()
+  tab.resize(390, 664)
+  tab.visit("/")
+  win_the_prattle(tab)
+  ask_for(tab, "Earshot", "kate")
+  tab.type("Word", "kateo")
+  box = tab.bounding_box("Word")
+  tab.scroll_by("Word", 0.0, box.y + box.height - 664.0)
+  wait(1s)
+  at_bottom = tab.bounding_box("Word")
+  expect (at_bottom.y + at_bottom.height - 664.0).abs() < 1.0
+  tab.press("enter")
+  wait(3s)
+  expect is_remarked_on(tab) and tab.bounding_box("Word") == at_bottom
+  bubble = tab.bounding_box(css(".mouth"))
+  expect 0.0 < bubble.y and bubble.y + bubble.height < at_bottom.y
+  expect is_delivered(tab) and tab.texts(css(".banner > *")) == ["more", "water"]
+
+  whisper(tab, "Natterby", "kathe")
+  expect heard(tab) == ["kate"] and not is_remarked_on(tab) and is_delivered(tab)
+  whisper(tab, "Earshot", "kateo")
+  expect is_remarked_on(tab)
+  ask_for(tab, "Earshot", "kate")
+  expect heard(tab) == ["kate"] and not is_remarked_on(tab)
 }
 
 test "its hints work back to a word that delivers it, outlast a reload, and cost nothing" {
