@@ -1,3 +1,4 @@
+import random
 import test_tabs { BrowserTab, css, open_blank_tab, open_tab, wait }
 import ../player {
   ask_for, confirm, label_the_prattle, stars, start_whisper, whisper, win_the_prattle,
@@ -77,6 +78,39 @@ test "on a phone, the mouth says that it arrived, in view of the box that it was
   expect is_remarked_on(tab)
   ask_for(tab, "Earshot", "kate")
   expect heard(tab) == ["kate"] and not is_remarked_on(tab)
+}
+
+// The village, a word that's whispered there, and what arrives.
+const echoes: List<(Text, Text, Text)> = [
+  ("Earshot", "kateo", "kate"),
+  ("Earshot", "annao", "anna"),
+  ("Natterby", "kathe", "kate"),
+]
+
+test "the mouth remarks on just the words that arrive as it, from its village, since it was set" {
+  set_time_limit(3m)
+  var rng = random.new(each(0..2)), wanted: (Text, Text)? = none, has_arrived = false
+  tab = won_tab()
+  for _ in 0..30 {
+    (village, said, arriving) = echoes[rng.below(echoes.size)]
+    match rng.below(8) {
+      0 => tab.reload()
+      1 => tab.type("Village", village)
+      2 | 3 => {
+        ask_for(tab, village, arriving)
+        wanted = (village, arriving)
+        has_arrived = false
+      }
+      else => {
+        start_whisper(tab, village, said)
+        expect not is_remarked_on(tab)
+        wait(3s)
+        has_arrived = wanted == (village, arriving)
+      }
+    }
+
+    expect is_remarked_on(tab) == has_arrived
+  }
 }
 
 test "its hints work back to a word that delivers it, outlast a reload, and cost nothing" {
