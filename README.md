@@ -49,6 +49,8 @@ A won river has a box, "Your own message". The word is read as a whisper is, and
 
 There's one at a time. Setting another, or the same again, replaces it and its hints. The message, its hints and its delivery survive a reload, and starting over clears them. It's on neither the card that ends the river nor the ship's banner.
 
+Once it's delivered, the request says "It arrived intact." So does the bubble at the mouth, whenever it's repeating a word that arrived as the message, from its village, since it was set.
+
 A word is refused if it can't be whispered, or if it gets through from that village just as it is. It's also refused if no word that can be typed arrives as it from there, such as "hannah" above a stretch that drops every h, since SPEC.md says that every requested message is produced from such a word. A line by the box says why, and the earlier message stands.
 
 These must always hold:
@@ -111,6 +113,7 @@ These hold for every river and every list of moves. They share two gaps:
 
 - **No move after the win changes the stars, the counts beside them, or that the river is won.** Before the win, you can't set a message of your own.
 - **Your message is delivered just when a word whispered at its village, since it was set, arrives as it.** It stands until another is set, which starts undelivered and with no hint shown.
+- The mouth's remark is due just when the latest whisper is such a word, and setting a message takes it away.
 - **It can always be delivered, and never by whispering it as it is,** even if it's read from a logbook that was tampered with.
 - **A word of one to ten letters is refused just when it gets through as it is, or when no such word arrives as it.** The refusal gives the right one of those two reasons.
 - Its hints work like those for the river's messages. Each press shows one more, until they've spelled a word that delivers it.

@@ -34,6 +34,7 @@
 }
 
 .mouth small { font: italic 0.5em var(--font-heading); color: var(--muted-foreground) }
+.mouth .intact { font-style: normal; font-weight: 700; color: var(--sure) }
 .speaking { transform-origin: top; animation: speak 0.4s cubic-bezier(0.3, 1.6, 0.6, 1) }
 
 @keyframes bob { from { translate: 0 0.15em } to { translate: 0 -0.15em } }

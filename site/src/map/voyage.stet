@@ -40,6 +40,9 @@ pub view Mouth() {
       <p class="mouth speaking">
         <small>"From {play.name_of(note.village)}: "</small>
         <Spelling word={note.heard} other={note.said}/>
+        if play.game.is_own_just_delivered() {
+          <small class="intact">" It arrived intact."</small>
+        }
       </p>
     } else {
       <p class="mouth"><small>"The mouth is listening"</small></p>

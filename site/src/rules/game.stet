@@ -506,6 +506,14 @@ pub fn Game.is_own_delivered(self) -> Bool {
   @notes[own.earlier_notes..].any(note => note.delivers(own.request))
 }
 
+// Whether the latest whisper is one that delivers it.
+pub fn Game.is_own_just_delivered(self) -> Bool {
+  claim if result { @is_own_delivered() }
+
+  own = @own else return false
+  @notes[own.earlier_notes..].last() is some(note) and note.delivers(own.request)
+}
+
 // The village of the player's own message, until it's delivered.
 pub fn Game.own_wanted_at(self) -> Int? {
   if @is_own_delivered() { none } else { @own?.request.village }

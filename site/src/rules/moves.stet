@@ -58,6 +58,14 @@ fn make(edit game: Game, move: Move) {
 
   claim if move is :own_message(_, _) { game == old game or not game.is_own_delivered() }
 
+  // It has just been delivered from each such word until the next whisper, or until it's set again.
+  claim match move {
+    :whisper(village, _) if game.puzzle.river.has(village) =>
+      game.is_own_just_delivered() == delivers_own(old game, move)
+    :own_message(_, _) => game == old game or not game.is_own_just_delivered()
+    else => game.is_own_just_delivered() == old game.is_own_just_delivered()
+  }
+
   spec before = game
   match move {
     :whisper(village, said) if game.puzzle.river.has(village) => game.whisper(village, said)
