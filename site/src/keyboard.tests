@@ -1,6 +1,6 @@
 // The keyboard's place on the page.
 import test_tabs { BrowserTab, css, open_tab }
-import ./player { ask_for, label_the_prattle, stars, win_the_prattle }
+import ./player { ask_for, confirm, label_the_prattle, pencil, stars, win_the_prattle }
 
 with test_tabs
 
@@ -31,4 +31,46 @@ test "so does the last hint for a message of your own" {
   ask_for(tab, "Natterby", "peter")
   expect_focus_to_outlast_hints(tab)
   expect stars(tab)[2] == "No hints"
+}
+
+type Stage = labeling | delivering | playing_on
+
+fn play_to(tab: BrowserTab, stage: Stage) {
+  match stage {
+    :labeling => {
+      confirm(tab, "Chinwag to the sea", "drop h everywhere")
+      pencil(tab, "Earshot to Chinwag", "drop vowel at the end")
+    }
+    :delivering => label_the_prattle(tab)
+    :playing_on => {
+      win_the_prattle(tab)
+      ask_for(tab, "Natterby", "peter")
+    }
+  }
+}
+
+test "no button in the top bar or the panel drops the focus, however often it's pressed" {
+  set_time_limit(3m)
+  tab = open_tab("/?river=prattle")
+  play_to(tab, each(Stage.all))
+  saved = tab.stored(:local, "logbook")
+
+  // The labels to cross off are left out, since they share their words with the penciled one.
+  buttons = "header button, .panel button:not(.chip)"
+  var dropping = List<Text>()
+  for name in tab.texts(css(buttons)) {
+    tab.store(:local, "logbook", saved)
+    tab.reload()
+    tab.focus(css(buttons, text: name))
+    for _ in 0..3 {
+      if tab.is_visible("Wipe my notes") { tab.focus("Wipe my notes") }
+      tab.press("enter")
+      if tab.count(css(":focus")) == 0 {
+        dropping.push(name)
+        break
+      }
+    }
+  }
+
+  expect dropping == []
 }
