@@ -43,6 +43,8 @@ These must always hold:
 - A hint uses only what the player could know: the labels on offer, the confirmed water, the village's notebook and its marks.
 - Crossing off never changes what's heard, what a check says of a labeling, or the stars.
 
+**A message's hints.** After the last one, Hint keeps the keyboard's focus. It's dimmed, and tells a screen reader that it's unavailable. Further presses do nothing.
+
 ## A message of your own
 
 A won river has a box, "Your own message". The word is read as a whisper is, and becomes a requested message from the village where the player is standing, which may be any village. The request names its word and its village, and stays in view all over that river. Until it's delivered, that village has a Hint button for it, which works as it does for the river's messages, and starts with no hint shown.
@@ -143,7 +145,7 @@ It's proved that these checks refuse just those, and that nothing can be built w
 - That the search for a word behind a message of your own ends, and doesn't panic.
 - That a move, a game or a score that can't be read costs the player nothing else in the logbook. The next save leaves that part out, and the browser keeps the text that had it under `logbook.replaced`, or `logbook.unread` if none of it could be read.
 - That every move is saved while there's room. Two tabs play at random while storage fills and empties, and are compared with a model.
-- Everything on the page: that it passes the rules the right village and river, shows what they worked out, keeps a word hidden on unconfirmed water, survives reloads and a second tab, and fits a phone. The tests play every one of the seven rivers to its end. They check which word the voice is given, but nobody has listened to it.
+- Everything on the page: that it passes the rules the right village and river, shows what they worked out, keeps a word hidden on unconfirmed water, survives reloads and a second tab, keeps the keyboard's focus when a button is pressed, and fits a phone. The tests play every one of the seven rivers to its end. They check which word the voice is given, but nobody has listened to it.
 
 A press of Hint was timed by hand, in Chromium, at The Hearsay's upper waterfall, which has 196 pairs. It took about 35 ms, and about 0.5 s with a thousand words in the notebook that told nothing. A press of "Ask for it" added about 5 ms, for the longest search that six awkward words gave on the first 1,500 wild rivers.
 

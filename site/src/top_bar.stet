@@ -34,8 +34,8 @@ pub view TopBar() {
     <button
       class="ghost"
       aria-label="Start over"
-      disabled={not play.has_begun}
-      on.click={start_over()}
+      aria-disabled={not play.has_begun}
+      on.click={if play.has_begun { start_over() }}
     >
       <Icon name={icons.rotate_ccw}/><span class="wide-only">"Start over"</span>
     </button>

@@ -58,7 +58,8 @@ view Delivered() {
 pub view Wanted(message: Str, clues: [Clue], has_another: Bool, on.hint) {
   <div class="line">
     <p>"What could you whisper here, so that the mouth says "<b>{message}</b>"?"</p>
-    <button class="small" disabled={not has_another} on.click={on.hint()}>
+    // With `disabled`, the last hint would take the focus away.
+    <button class="small" aria-disabled={not has_another} on.click={if has_another { on.hint() }}>
       <Icon name={icons.lightbulb}/>"Hint"
     </button>
   </div>
