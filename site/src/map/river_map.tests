@@ -1,11 +1,15 @@
 // The words on the map can all be read.
 import json
 import test_tabs { BrowserTab, css, open_blank_tab, wait }
-import ../player { whisper }
+import ../player { ask_for, start_whisper, whisper }
+import ../rules/atlas { Level }
 import ../rules/logbook { Logbook }
 import ../rules/moves { Move }
+import ../rules/own_message { request_from }
 import ../rules/puzzle { Puzzle }
+import ../rules/river { River }
 import ../rules/river_id { RiverId }
+import ../rules/word { Word }
 
 with test_tabs
 
@@ -76,4 +80,63 @@ test "on a phone that's held sideways, the signs and the banner can be read" {
   tab = open_won(id, (844, 340))
   expect tab.texts(css(".mouth .spelling")) == [last] and tab.texts(css(".banner")) == [phrase]
   expect clashes(tab) == []
+}
+
+// Each screen, and the least height that a sign and a label may have on it.
+const screens: List<((Int, Int), F64, F64)> = [
+  ((320, 640), 20.0, 29.0),
+  ((390, 664), 20.0, 29.0),
+  ((844, 340), 20.0, 29.0),
+  ((844, 390), 20.0, 29.0),
+  ((1200, 800), 26.5, 39.0),
+]
+
+fn expect_legible(tab: BrowserTab) {
+  for (screen, least_sign, least_tag) in screens {
+    tab.resize(screen.0, screen.1)
+    expect (screen, clashes(tab)) == (screen, [])
+    expect not tab.overflows_horizontally(css("html"))
+    expect tab.bounding_boxes(css(".sign")).all(box => box.height >= least_sign)
+    expect tab.bounding_boxes(css(".tag")).all(box => box.height >= least_tag)
+  }
+}
+
+// These have the widest letters, with what it takes to set off the changes that add more.
+const wide_words: List<Word> = ["mmmmmmmmmm", "smmmmmmmmm", "mmmmmmmmma", "mamamamama", "mmmmma"]
+
+// Every village with every one of those words, from the longest at the mouth to the shortest.
+fn wide_whispers(river: River) -> List<(Int, Word)> {
+  river.numbers()
+    .flat_map(village => wide_words.map(said => (village, said)))
+    .sorted_by(((village, said)) => -river.hear(village, said).size)
+}
+
+test "no words on the map hide others or are cut off, whatever the river, the screen or the word" {
+  set_time_limit(3m)
+  id = each(Level.all.map(level => RiverId.mapped(level)) + [RiverId.wild(20270215)])
+  river = id.plan().puzzle().river
+  tab = open_won(id, (320, 640))
+  expect_legible(tab)
+
+  (village, said) = wide_whispers(river)[0]
+  whisper(tab, river.villages[village].name, said)
+  expect_legible(tab)
+
+  // The bubble is at its tallest for a message of the player's own.
+  own = wide_whispers(river).filter_map(((from, source)) => request_from(river, from, source))[0]
+  ask_for(tab, river.villages[own.village].name, own.message)
+  whisper(tab, river.villages[own.village].name, own.source)
+  expect tab.is_visible(css(".mouth .intact"))
+  expect_legible(tab)
+}
+
+test "a word that's afloat stays on the narrowest screen" {
+  set_time_limit(2m)
+  tab = open_won(:mapped(:scandal), (320, 640))
+  start_whisper(tab, each("Mutterlow", "Tale End", "Pry Hill"), "mmmmmmmmmm")
+  for _ in 0..8 {
+    word = tab.bounding_box(css(".drifter"))
+    expect 0.0 <= word.x and word.x + word.width <= 320.0
+    wait(200ms)
+  }
 }
