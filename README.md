@@ -60,6 +60,12 @@ These must always hold:
 - A message of your own, with its whispers and hints, never changes the stars, the counts beside them, or whether the river is won.
 - It counts as delivered just when a word whispered at its village, since it was set, has arrived as it.
 
+## The map on small screens
+
+On the seven rivers and on 20270215, with their true labels, no sign, label, bubble or banner covers another's letters or runs off the side of the screen, whatever is whispered. That goes for 320 × 640, 390 × 664, 844 × 340, 844 × 390 and 1200 × 800. Signs and labels aren't shrunk for it. A window that's under about 450 px high scrolls instead, and the mouth sets a word in smaller letters if it's too long for the map.
+
+Other wild rivers get the same treatment, with no promise, and so do other labels, sizes and fonts. A word that's afloat stays on the screen, but passes over the signs and labels on its way.
+
 ## Saving
 
 If a move can't be saved, the page warns, and the game goes on in that tab. Once there's room, the tab's next move is saved, along with the moves and stars that it couldn't save before. Whatever other tabs saved or started over in the meantime stands. There are three limits:
@@ -145,6 +151,7 @@ It's proved that these checks refuse just those, and that nothing can be built w
 - That the search for a word behind a message of your own ends, and doesn't panic.
 - That a move, a game or a score that can't be read costs the player nothing else in the logbook. The next save leaves that part out, and the browser keeps the text that had it under `logbook.replaced`, or `logbook.unread` if none of it could be read.
 - That every move is saved while there's room. Two tabs play at random while storage fills and empties, and are compared with a model.
+- That the map's words keep clear of each other. Tests measure the eight rivers on the five screens, with the last message at the mouth, the longest word that they could find, and a wide message of your own.
 - Everything on the page: that it passes the rules the right village and river, shows what they worked out, keeps a word hidden on unconfirmed water, survives reloads and a second tab, keeps the keyboard's focus when a button is pressed, and fits a phone. The tests play every one of the seven rivers to its end. They check which word the voice is given, but nobody has listened to it.
 
 A press of Hint was timed by hand, in Chromium, at The Hearsay's upper waterfall, which has 196 pairs. It took about 35 ms, and about 0.5 s with a thousand words in the notebook that told nothing. A press of "Ask for it" added about 5 ms, for the longest search that six awkward words gave on the first 1,500 wild rivers.

@@ -38,12 +38,18 @@ pub fn Chart.new(river: River, seed: Int) -> Chart {
   Chart { towns, seed }
 }
 
-// The room that each town's sign needs, and then its tags. The sizes are those of a phone, where
-// the text is largest for the map.
+// The room that each town's sign needs, and then its tags. The sizes are those of the smallest map,
+// where the text is largest for it. The very widest are short of a little margin, or else two signs
+// and two tags in one row would push the tags off their water.
 fn plots(towns: [Town], river: River) -> List<Plot> {
   river.numbers().flat_map(village => {
     letters = F64(river.villages[village].name.size)
-    sign = Plot { center: towns[village].square, width: 42.0 + 11.0 * letters, height: 44.0 }
+    sign = Plot {
+      center: towns[village].square,
+      width: min(42.0 + 15.0 * letters, 152.0),
+      height: 44.0,
+    }
+
     [sign] + towns[village].streams.map(stream => Plot {
       center: stream.tag,
       width: 184.0,

@@ -2,7 +2,7 @@
 import ../play
 import ./chart { height, width }
 import ./scenery { Land }
-import ./ship { Banner, Ship }
+import ./ship { Ship }
 import ./signs { StretchTag, VillageSign }
 import ../rules/river { Stretch }
 import ./voyage { Drifter, Mouth }
@@ -15,7 +15,6 @@ pub view RiverMap() {
       <svg viewBox="0 0 {width} {height}" aria-hidden="true"><Land chart={play.layout}/></svg>
       <svg viewBox="0 0 {width} {height}" aria-hidden="true">
         <Water chart={play.layout} route={play.river.route(play.village)}/>
-        <Ship/>
       </svg>
       for village, town in play.layout.towns key village {
         <VillageSign village={village} at={town.square}/>
@@ -23,8 +22,10 @@ pub view RiverMap() {
           <StretchTag stretch={Stretch { village, part }} stream={stream}/>
         }
       }
-      if play.game.is_charted() { <Banner/> }
-      <Mouth/>
+      <div class="offing">
+        <Mouth/>
+        <Ship/>
+      </div>
       if play.voyage is some(voyage) { <Drifter voyage={voyage}/> }
     </div>
   </section>

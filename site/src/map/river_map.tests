@@ -6,10 +6,10 @@ import ../rules/atlas { Level }
 import ../rules/logbook { Logbook }
 import ../rules/moves { Move }
 import ../rules/own_message { request_from }
-import ../rules/puzzle { Puzzle }
+import ../rules/puzzle { Puzzle, Request }
 import ../rules/river { River }
 import ../rules/river_id { RiverId }
-import ../rules/word { Word }
+import ../rules/word { Word, max_letters }
 
 with test_tabs
 
@@ -101,14 +101,24 @@ fn expect_legible(tab: BrowserTab) {
   }
 }
 
-// These have the widest letters, with what it takes to set off the changes that add more.
-const wide_words: List<Word> = ["mmmmmmmmmm", "smmmmmmmmm", "mmmmmmmmma", "mamamamama", "mmmmma"]
+// These have the widest letter, with what it takes to set off the changes that add more.
+const wide_words: List<Word> = ["mmmmmmmmmm", "smmmmmmmmm", "mmmmmmmmma"]
 
-// Every village with every one of those words, from the longest at the mouth to the shortest.
-fn wide_whispers(river: River) -> List<(Int, Word)> {
-  river.numbers()
-    .flat_map(village => wide_words.map(said => (village, said)))
-    .sorted_by(((village, said)) => -river.hear(village, said).size)
+fn widest_whisper(river: River) -> (Int, Word) {
+  whispers = river.numbers().flat_map(village => wide_words.map(said => (village, said)))
+  whispers.max_by(((village, said)) => river.hear(village, said).size) else panic("no villages")
+}
+
+// One of the river's own words, after as many m's as still make a puzzle.
+fn wide_request(puzzle: Puzzle) -> Request {
+  for letters in reverse 1..=max_letters {
+    for request in puzzle.requests {
+      source = Word.of(request.source.pad_start(letters, fill: 'm')) else continue
+      if request_from(puzzle.river, request.village, source) is some(wide) { return wide }
+    }
+  }
+
+  panic("a river's messages are puzzles")
 }
 
 test "no words on the map hide others or are cut off, whatever the river, the screen or the word" {
@@ -118,12 +128,12 @@ test "no words on the map hide others or are cut off, whatever the river, the sc
   tab = open_won(id, (320, 640))
   expect_legible(tab)
 
-  (village, said) = wide_whispers(river)[0]
+  (village, said) = widest_whisper(river)
   whisper(tab, river.villages[village].name, said)
   expect_legible(tab)
 
   // The bubble is at its tallest for a message of the player's own.
-  own = wide_whispers(river).filter_map(((from, source)) => request_from(river, from, source))[0]
+  own = wide_request(id.plan().puzzle())
   ask_for(tab, river.villages[own.village].name, own.message)
   whisper(tab, river.villages[own.village].name, own.source)
   expect tab.is_visible(css(".mouth .intact"))
@@ -133,6 +143,7 @@ test "no words on the map hide others or are cut off, whatever the river, the sc
 test "a word that's afloat stays on the narrowest screen" {
   set_time_limit(2m)
   tab = open_won(:mapped(:scandal), (320, 640))
+  tab.set_frame_rate(5)
   start_whisper(tab, each("Mutterlow", "Tale End", "Pry Hill"), "mmmmmmmmmm")
   for _ in 0..8 {
     word = tab.bounding_box(css(".drifter"))

@@ -1,4 +1,10 @@
-.pin { position: absolute; translate: -50% -50%; width: max-content; pointer-events: none }
+.pin {
+  position: absolute;
+  left: var(--left);
+  translate: clamp(0.25em - var(--left), -50%, 100cqw - 0.25em - var(--left) - 100%) -50%;
+  width: max-content;
+  pointer-events: none;
+}
 
 button { position: relative; display: grid; justify-items: center; gap: 0; min-height: 0; pointer-events: auto; cursor: pointer; transition: scale 0.12s }
 button:hover { scale: 1.06 }

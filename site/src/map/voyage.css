@@ -33,7 +33,10 @@
   border-bottom-color: var(--paper);
 }
 
-.mouth small { font: italic 0.5em var(--font-heading); color: var(--muted-foreground) }
+/* A word that's too long for the map is set smaller. No letter is wider than its size. */
+.mouth :global(.spelling) { font-size: min(1em, 100cqw / var(--letters)) }
+
+.mouth small { font: italic 0.5em/1.15 var(--font-heading); color: var(--muted-foreground) }
 .mouth .intact { font-style: normal; font-weight: 700; color: var(--sure) }
 .speaking { transform-origin: top; animation: speak 0.4s cubic-bezier(0.3, 1.6, 0.6, 1) }
 

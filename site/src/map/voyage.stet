@@ -2,8 +2,6 @@
 import ../play { Voyage }
 import ../rules/course { stages }
 import ../spelling { Spelling }
-import ./chart { mouth }
-import ./point { Point }
 import ./signs { Pin }
 
 // A word sinks out of sight after this share of its first stretch, unless its way is all confirmed.
@@ -35,9 +33,9 @@ pub view Drifter(voyage: Voyage) {
 pub view Mouth() {
   live latest = play.game.notes.last_where(note => note.purpose != :evidence)
 
-  <Pin at={mouth + Point { y: 62.0 }} role="status">
+  <div role="status">
     if play.voyage is none and @latest is some(note) {
-      <p class="mouth speaking">
+      <p class="mouth speaking" style.--letters={note.heard.size}>
         <small>"From {play.name_of(note.village)}: "</small>
         <Spelling word={note.heard} other={note.said}/>
         if play.game.is_own_just_delivered() {
@@ -47,5 +45,5 @@ pub view Mouth() {
     } else {
       <p class="mouth"><small>"The mouth is listening"</small></p>
     }
-  </Pin>
+  </div>
 }
