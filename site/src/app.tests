@@ -1,5 +1,5 @@
 import test_tabs { css, open_tab, wait }
-import ./player { notes, whisper }
+import ./player { ask_for, notes, whisper, win_the_prattle }
 
 with test_tabs
 
@@ -45,6 +45,23 @@ test "a word that can't be whispered is explained, and left to be corrected" {
   expect tab.is_visible(advice) and tab.value("Word") == typed and notes(tab).is_empty()
   tab.type("Word", "pa")
   expect not tab.is_visible(advice)
+}
+
+test "both boxes forgive the white space that's pasted with a word" {
+  set_time_limit(2m)
+  tab = open_tab("/")
+  tab.paste("Word", "kate\u{a0}")
+  tab.click("Whisper")
+  wait(2s)
+  expect notes(tab) == ["kate → kate"]
+  whisper(tab, "Chinwag", "\u{a0}")
+  expect tab.is_visible("Type a word first. Any nonsense will do.")
+  whisper(tab, "Chinwag", "ka\u{a0}te")
+  expect tab.is_visible("The river carries one word at a time, in the letters a to z.")
+
+  win_the_prattle(tab)
+  ask_for(tab, "Earshot", "\u{3000}Kate")
+  expect tab.texts(css(".asked")) == ["kate from Earshot"]
 }
 
 test "the dice make up a word that's ready to whisper" {
