@@ -146,7 +146,7 @@ It's proved that these checks refuse just those, and that nothing can be built w
 - That an address keeps its river. Tests pin the villages, stretches, labels on offer and messages of the seven rivers and 134 wild ones, and open a game that the first version saved.
 - That following the hints from any state labels the river with no further rejection. Tests do it after random play, and compare each hint with a slow model, down to how many labelings fit and which word rules each label out.
 - That five offered words at most settle any village of the seven rivers, and how long a hint stays in view.
-- That capitals and surrounding spaces are forgiven in what's typed, and that anything but one to ten letters is refused with the right reason.
+- That capitals are forgiven in both boxes, and so is all that Unicode counts as white space, before and after a word. White space alone counts as nothing typed, and anything else but one to ten letters is refused with the right reason.
 - That labels, crosses, checks, hints and own messages are each acted on, in order, both in play and after a reload. For whispers, that's proved.
 - That the search for a word behind a message of your own ends, and doesn't panic.
 - That a move, a game or a score that can't be read costs the player nothing else in the logbook. The next save leaves that part out, and the browser keeps the text that had it under `logbook.replaced`, or `logbook.unread` if none of it could be read.
