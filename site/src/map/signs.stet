@@ -7,7 +7,12 @@ import ./point { Point }
 
 // Centers its children on a point of the map, or as near as they can be without running off a side.
 pub view Pin(at: Point, children: view(), ...div) {
-  <div class="pin" style.--left="{at.x / width * 100.0}cqw" style.top="{at.y / height * 100.0}%" ...>
+  <div
+    class="pin"
+    style.--left="{at.x / width * 100.0}cqw"
+    style.top="{at.y / height * 100.0}%"
+    ...
+  >
     children()
   </div>
 }
