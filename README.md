@@ -151,8 +151,8 @@ It's proved that these checks refuse just those, and that nothing can be built w
 - That the search for a word behind a message of your own ends, and doesn't panic.
 - That a move, a game or a score that can't be read costs the player nothing else in the logbook. The next save leaves that part out, and the browser keeps the text that had it under `logbook.replaced`, or `logbook.unread` if none of it could be read.
 - That every move is saved while there's room. Two tabs play at random while storage fills and empties, and are compared with a model.
-- That the map's words keep clear of each other. Tests measure the eight rivers on the five screens, with the last message at the mouth, the longest word that they could find, and a wide message of your own.
-- Everything on the page: that it passes the rules the right village and river, shows what they worked out, keeps a word hidden on unconfirmed water, survives reloads and a second tab, keeps the keyboard's focus when a button is pressed, and fits a phone. The tests play every one of the seven rivers to its end. They check which word the voice is given, but nobody has listened to it.
+- That the map's words keep clear of each other. Tests measure the eight rivers on the five screens, with the last message at the mouth, then a whisper of ten wide letters, and then a wide message of your own.
+- Everything on the page: that it passes the rules the right village and river, shows what they worked out, keeps a word hidden on unconfirmed water, survives reloads and a second tab, leaves the keyboard's focus on a button that has no more to do, and fits a phone. The tests play every one of the seven rivers to its end. They check which word the voice is given, but nobody has listened to it.
 
 A press of Hint was timed by hand, in Chromium, at The Hearsay's upper waterfall, which has 196 pairs. It took about 35 ms, and about 0.5 s with a thousand words in the notebook that told nothing. A press of "Ask for it" added about 5 ms, for the longest search that six awkward words gave on the first 1,500 wild rivers.
 
