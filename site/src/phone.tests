@@ -1,7 +1,6 @@
 // The page on a small screen.
 import test_tabs { BrowserTab, css, open_tab }
-import ./player { ask_for, confirm, pencil, whisper }
-import ./playthrough { label_truly }
+import ./player { ask_for, confirm, label_truly, pencil, whisper, win }
 import ./rules/atlas { Level }
 
 with test_tabs
@@ -88,13 +87,9 @@ test "a waterfall's crosses, hints and phrasebook fit the narrowest phones, and 
 
 test "a message of your own fits the narrowest phones, with its hints and refusals" {
   set_time_limit(2m)
-  puzzle = Level.hearsay.plan().puzzle()
   tab = open_tab("/?river=hearsay")
   tab.resize(320, 568)
-  label_truly(tab, puzzle.river)
-  for request in puzzle.requests {
-    whisper(tab, puzzle.river.villages[request.village].name, request.source)
-  }
+  win(tab, Level.hearsay.plan().puzzle())
 
   ask_for(tab, "Small Talk", "mwmwmwmwmp")
   expect tab.count(css("#own-complaint:empty")) == 0

@@ -1,5 +1,8 @@
 // The things that a player does, for the page tests to share.
 import test_tabs { BrowserTab, css, wait }
+import ./rules/puzzle { Puzzle }
+import ./rules/river { River, Stretch }
+import ./rules/wording { describe, name_stretch }
 
 pub fn start_whisper(tab: BrowserTab, village: Str, word: Str) {
   tab.click(css(".sign", text: village))
@@ -49,6 +52,33 @@ pub fn ask_for(tab: BrowserTab, village: Str, message: Str) {
 pub fn start_over(tab: BrowserTab) {
   tab.click("Start over")
   tab.click("Wipe my notes")
+}
+
+pub fn choose_river(tab: BrowserTab, title: Str) {
+  tab.click("Rivers")
+  tab.click(css("nav b", text: title))
+}
+
+pub fn label_truly(tab: BrowserTab, river: River) {
+  for number, village in river.villages {
+    for part, change in village.reach {
+      pencil(tab, name_stretch(river, Stretch { village: number, part }), describe(change))
+    }
+
+    tab.click(if village.reach.size == 1 { "Check this label" } else { "Check both labels" })
+  }
+}
+
+// Wins a river that has been labeled.
+pub fn deliver_all(tab: BrowserTab, puzzle: Puzzle) {
+  for request in puzzle.requests {
+    whisper(tab, puzzle.river.villages[request.village].name, request.source)
+  }
+}
+
+pub fn win(tab: BrowserTab, puzzle: Puzzle) {
+  label_truly(tab, puzzle.river)
+  deliver_all(tab, puzzle)
 }
 
 pub fn label_the_prattle(tab: BrowserTab) {

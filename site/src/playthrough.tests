@@ -1,22 +1,10 @@
 // Whole games, played through the page.
-import test_tabs { BrowserTab, css, open_tab, wait }
-import ./player { confirm, pencil, whisper }
+import test_tabs { css, open_tab, wait }
+import ./player { confirm, deliver_all, label_truly, pencil }
 import ./rules/atlas { Level }
-import ./rules/river { River, Stretch }
 import ./rules/river_id { RiverId }
-import ./rules/wording { describe, name_stretch }
 
 with test_tabs
-
-pub fn label_truly(tab: BrowserTab, river: River) {
-  for number, village in river.villages {
-    for part, change in village.reach {
-      pencil(tab, name_stretch(river, Stretch { village: number, part }), describe(change))
-    }
-
-    tab.click(if village.reach.size == 1 { "Check this label" } else { "Check both labels" })
-  }
-}
 
 test "every river of the atlas can be won on a phone, and so can a wild one" {
   set_time_limit(2m)
@@ -26,10 +14,7 @@ test "every river of the atlas can be won on a phone, and so can a wild one" {
   tab.resize(390, 800)
   label_truly(tab, puzzle.river)
   expect not tab.overflows_horizontally(css("html"))
-  for request in puzzle.requests {
-    whisper(tab, puzzle.river.villages[request.village].name, request.source)
-  }
-
+  deliver_all(tab, puzzle)
   expect tab.attribute(css(".finale .star-row"), "aria-label") == "3 of 3 stars"
 }
 

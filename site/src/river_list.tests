@@ -1,6 +1,6 @@
 import test_tabs { BrowserTab, css, open_blank_tab, open_tab }
 import time
-import ./player { notes, start_whisper, whisper, win_the_prattle }
+import ./player { choose_river, notes, start_whisper, whisper, win_the_prattle }
 
 with test_tabs
 
@@ -17,7 +17,8 @@ test "each river keeps its own notes, and the list says how far each has got" {
   expect tab.attribute(css("nav .star-row"), "aria-label") == "3 of 3 stars"
   expect tab.texts(css("nav small"))[..2] == ["Begun", "Unexplored"]
   expect tab.texts(css("nav [aria-current] b")) == ["The Tattle"]
-  tab.click(css("nav b", text: "The Prattle"))
+  tab.press("escape")
+  choose_river(tab, "The Prattle")
   expect tab.count(css("dialog")) == 0 and tab.is_visible("“more water”")
 }
 
@@ -37,8 +38,7 @@ test "an address that names no river opens the first" {
 
 test "going back to a smaller river drops the village, the word and the dialog of the larger" {
   tab = open_tab("/")
-  tab.click("Rivers")
-  tab.click(css("nav b", text: "The Hearsay"))
+  choose_river(tab, "The Hearsay")
   start_whisper(tab, "Chitchat", "mad")
   tab.type("Word", "half")
   tab.click("Choose a label")
@@ -66,8 +66,7 @@ test "today's river has the player's own date for its number" {
   tab = open_blank_tab()
   tab.set_time_zone(zone)
   tab.visit("/")
-  tab.click("Rivers")
-  tab.click(css("nav b", text: "Today's river"))
+  choose_river(tab, "Today's river")
   digits = "{time.date(Clock.now() + offset)}".replace("-", "")
   expect title(tab) == "Wild River {digits}"
 }

@@ -1,6 +1,7 @@
 import test_tabs { BrowserTab, css, open_tab, wait }
 import ./player {
-  confirm, notes, pencil, stars, start_over, start_whisper, tags, whisper, win_the_prattle,
+  choose_river, confirm, notes, pencil, stars, start_over, start_whisper, tags, whisper,
+  win_the_prattle,
 }
 
 with test_tabs
@@ -36,8 +37,7 @@ test "starting over asks first, and then wipes the river, with any word that's a
   expect tags(tab) == ["drop h everywhere", "?", "?"]
 
   start_whisper(tab, "Natterby", "hata")
-  tab.click("Start over")
-  tab.click("Wipe my notes")
+  start_over(tab)
   wait(2s)
   expect tags(tab) == ["?", "?", "?"] and tab.is_visible("Heard from Chinwag")
   expect tab.texts(css(".mouth")) == ["The mouth is listening"]
@@ -48,13 +48,13 @@ test "starting over keeps the river's stars, and leaves other rivers alone" {
   whisper(tab, "Inkling", "bad")
   tab.visit("/?river=prattle")
   win_the_prattle(tab)
-  tab.click("Start over")
-  tab.click("Wipe my notes")
+  start_over(tab)
   expect tags(tab) == ["?", "?", "?"]
 
   tab.click("Rivers")
   expect tab.attribute(css("nav .star-row"), "aria-label") == "3 of 3 stars"
-  tab.click(css("nav b", text: "The Tattle"))
+  tab.press("escape")
+  choose_river(tab, "The Tattle")
   tab.type("Village", "Inkling")
   expect notes(tab) == ["bad → bat"]
 }
@@ -62,8 +62,7 @@ test "starting over keeps the river's stars, and leaves other rivers alone" {
 test "going back while the question is open drops it, and wipes neither river" {
   tab = open_tab("/")
   whisper(tab, "Chinwag", "aha")
-  tab.click("Rivers")
-  tab.click(css("nav b", text: "The Tattle"))
+  choose_river(tab, "The Tattle")
   whisper(tab, "Much Ado", "oho")
   tab.click("Start over")
   expect tab.is_visible("Wipe my notes")
@@ -199,8 +198,7 @@ test "a word that's afloat is dropped when another tab starts the river over" {
   (one, other) = (open_tab("/"), open_tab("/"))
   start_whisper(one, "Natterby", "hata")
   expect one.count(css(".drifter")) == 1
-  other.click("Start over")
-  other.click("Wipe my notes")
+  start_over(other)
   wait(100ms)
   expect one.count(css(".drifter")) == 0 and notes(one).is_empty()
 }

@@ -1,7 +1,7 @@
 // Two tabs play two rivers while storage fills and empties, beside a plain model of what's saved.
 import random { Rng }
 import test_tabs { BrowserTab, css, open_tab }
-import ./player { start_over }
+import ./player { choose_river, start_over }
 import ./rules/change { consonants, vowels }
 
 with test_tabs
@@ -39,8 +39,7 @@ fn Model.move(edit self, step: Step, words: List<Text>) {
 // Following a link doesn't reload the page.
 fn go_to(tab: BrowserTab, place: Place) {
   if tab.address() == "/?river={place.name}" { return }
-  tab.click("Rivers")
-  tab.click(css("nav b", text: place.title))
+  choose_river(tab, place.title)
 }
 
 fn whispered(tab: BrowserTab) -> List<Text> { tab.texts(css(".notes .said")) }

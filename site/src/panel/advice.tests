@@ -1,6 +1,6 @@
 import test_tabs { BrowserTab, css, open_tab, wait }
 import ../player {
-  confirm, crosses, notes, pencil, stars, start_whisper, tags, toggle_cross, whisper,
+  confirm, crosses, notes, pencil, stars, start_over, start_whisper, tags, toggle_cross, whisper,
 }
 
 with test_tabs
@@ -173,8 +173,7 @@ test "another village's words don't count, and starting over leaves no cross and
   expect tab.texts(css(".mouth")) == ["From Natterby: at"]
   expect press_hint(tab) == offer_of("peta") and crosses(tab) == []
 
-  tab.click("Start over")
-  tab.click("Wipe my notes")
+  start_over(tab)
   expect hint(tab) == [] and tab.value("Word") == "" and stars(tab)[2] == "No hints"
   tab.type("Village", "Natterby")
   expect crosses(tab) == []
@@ -184,8 +183,7 @@ test "starting over leaves a word in the box if the player typed it" {
   tab = open_tab("/")
   tab.click("Hint")
   tab.type("Word", "mine")
-  tab.click("Start over")
-  tab.click("Wipe my notes")
+  start_over(tab)
   expect tab.value("Word") == "mine"
 }
 

@@ -1,5 +1,5 @@
 import test_tabs { BrowserTab, css, open_tab, wait }
-import ../player { confirm, label_the_prattle, start_whisper, whisper }
+import ../player { choose_river, confirm, label_the_prattle, start_whisper, whisper }
 
 with test_tabs
 
@@ -85,8 +85,7 @@ test "each message keeps its own hints, and so does each river" {
   tab.click("more from Earshot")
   expect tab.texts(css(".clue")) == ["Put “drop vowel at the end” to work for you."]
 
-  tab.click("Rivers")
-  tab.click(css("nav b", text: "The Tattle"))
+  choose_river(tab, "The Tattle")
   confirm(tab, "Much Ado to the sea", "drop vowel at the end")
   confirm(tab, "Inkling to Much Ado", "b d g → p t k at the end")
   confirm(tab, "Blether to Much Ado", "drop vowel at the start")

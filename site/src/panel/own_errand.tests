@@ -1,8 +1,10 @@
 import random
 import test_tabs { BrowserTab, css, open_blank_tab, open_tab, wait }
 import ../player {
-  ask_for, confirm, label_the_prattle, stars, start_whisper, whisper, win_the_prattle,
+  ask_for, choose_river, label_the_prattle, stars, start_over, start_whisper, whisper, win,
+  win_the_prattle,
 }
+import ../rules/atlas { Level }
 
 with test_tabs
 
@@ -214,31 +216,21 @@ test "a message that's set in one tab can be delivered in another" {
   expect is_delivered(one) and is_delivered(other) and asked(other) == ["kate from Earshot"]
 }
 
-fn win_the_tattle(tab: BrowserTab) {
-  confirm(tab, "Much Ado to the sea", "drop vowel at the end")
-  confirm(tab, "Inkling to Much Ado", "b d g → p t k at the end")
-  confirm(tab, "Blether to Much Ado", "drop vowel at the start")
-  whisper(tab, "Inkling", "gooda")
-  whisper(tab, "Blether", "aideaa")
-}
-
 test "any village can have one, which keeps to its river until that's started over" {
   set_time_limit(2m)
   tab = won_tab()
   tab.visit("/?river=tattle")
-  win_the_tattle(tab)
+  win(tab, Level.tattle.plan().puzzle())
   ask_for(tab, "Much Ado", "kate")
-  tab.click("Rivers")
-  tab.click(css("nav b", text: "The Prattle"))
+  choose_river(tab, "The Prattle")
   expect tab.is_visible("Ask for it") and asked(tab) == []
   tab.back()
   expect asked(tab) == ["kate from Much Ado"]
   whisper(tab, "Much Ado", "katea")
   expect is_delivered(tab)
 
-  tab.click("Start over")
-  tab.click("Wipe my notes")
+  start_over(tab)
   expect not tab.is_visible("Ask for it")
-  win_the_tattle(tab)
+  win(tab, Level.tattle.plan().puzzle())
   expect tab.is_visible("Ask for it") and asked(tab) == [] and not is_delivered(tab)
 }

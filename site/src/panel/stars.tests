@@ -1,5 +1,5 @@
 import test_tabs { css, open_tab }
-import ../player { confirm, whisper, win_the_prattle }
+import ../player { confirm, start_over, whisper, win_the_prattle }
 
 with test_tabs
 
@@ -34,8 +34,7 @@ test "a whisper too many costs a star in this game, but not the best that the ri
   set_time_limit(2m)
   tab = open_tab("/")
   win_the_prattle(tab)
-  tab.click("Start over")
-  tab.click("Wipe my notes")
+  start_over(tab)
   for _ in 0..9 { whisper(tab, "Chinwag", "aha") }
   win_the_prattle(tab)
   expect tab.texts(css(".stars li")) == ["No wrong labels", "11 of 10 whispers", "No hints"]
