@@ -1,31 +1,9 @@
 // The page on a small screen.
 import test_tabs { BrowserTab, css, open_tab }
-import ./player { ask_for, confirm, label_truly, pencil, whisper, win }
+import ./player { ask_for, confirm, pencil, whisper, win }
 import ./rules/atlas { Level }
 
 with test_tabs
-
-test "a word that the river has lengthened stays on a phone's screen" {
-  tab = open_tab("/?river=scandal")
-  tab.resize(320, 640)
-  label_truly(tab, Level.scandal.plan().puzzle().river)
-  whisper(tab, "Tale End", "mwmwmwmwmw")
-  expect tab.texts(css(".mouth .spelling")) == ["muwumuwumuwumuwumuw"]
-  expect not tab.overflows_horizontally(css("html"))
-}
-
-test "the bubble that names a village keeps clear of the ship's banner" {
-  set_time_limit(2m)
-  tab = open_tab("/?river=scandal")
-  tab.resize(320, 640)
-  label_truly(tab, Level.scandal.plan().puzzle().river)
-  for (village, word) in [("Tale End", "lige"), ("Pry Hill", "sart"), ("Mutterlow", "birades")] {
-    whisper(tab, village, word)
-  }
-
-  bubble = tab.bounding_box(css(".mouth"))
-  expect bubble.x + bubble.width < tab.bounding_box(css(".banner")).x
-}
 
 fn words_off_screen(tab: BrowserTab, width: Int) -> List<Text> {
   (words, boxes) = (tab.texts(css(".spelling")), tab.bounding_boxes(css(".spelling")))

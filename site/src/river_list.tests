@@ -36,6 +36,17 @@ test "an address that names no river opens the first" {
   expect title(tab) == "The Prattle" and tab.address() == "/?river=prattle"
 }
 
+test "an address is rewritten to name the river that it opened" {
+  (asked, opened, name) = each(
+    ("007", "Wild River 7", "7"),
+    ("4294967295", "Wild River 4294967295", "4294967295"),
+    ("4294967296", "The Prattle", "prattle"),
+    ("Tattle", "The Prattle", "prattle"),
+  )
+  tab = open_tab("/?river={asked}")
+  expect title(tab) == opened and tab.address() == "/?river={name}"
+}
+
 test "going back to a smaller river drops the village, the word and the dialog of the larger" {
   tab = open_tab("/")
   choose_river(tab, "The Hearsay")

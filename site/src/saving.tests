@@ -1,6 +1,6 @@
 import test_tabs { BrowserTab, css, open_tab, wait }
 import ./player {
-  choose_river, confirm, notes, pencil, stars, start_over, start_whisper, tags, whisper,
+  choose_river, confirm, crosses, notes, pencil, stars, start_over, start_whisper, tags, whisper,
   win_the_prattle,
 }
 
@@ -111,6 +111,29 @@ test "once there's room, a game is saved whole, though another tab has saved in 
   expect notes_at(tab, "Inkling") == ["bad → bat"]
 }
 
+test "a hint about labels is a move like any other, and saves what its tab was holding" {
+  tab = open_tab("/?river=prattle")
+  tab.set_storage_full(true)
+  whisper(tab, "Chinwag", "pata")
+  tab.click("Hint")
+  ruled_out: List<Text> = [
+    "p t k → b d g between vowels",
+    "p t k → b d g at the start",
+    "drop vowel at the end",
+  ]
+  expect crosses(tab) == ruled_out
+
+  tab.set_storage_full(false)
+  whisper(open_tab("/?river=tattle"), "Inkling", "bad")
+  tab.click("Hint")
+  tab.reload()
+  expect notes(tab) == ["pata → pata"] and crosses(tab) == ruled_out
+  expect tab.has_text(css(".hint"), "Try whispering sol,")
+  expect stars(tab) == ["No wrong labels", "1 of 10 whispers", "2 hints"]
+  tab.visit("/?river=tattle")
+  expect notes_at(tab, "Inkling") == ["bad → bat"]
+}
+
 test "a late save doesn't bring back a river that another tab has started over" {
   other = open_tab("/?river=tattle")
   whisper(other, "Inkling", "bad")
@@ -217,4 +240,23 @@ test "a game that the first version saved on a wild river opens where it was lef
   expect tab.texts(css(".stars li")) == ["1 wrong label", "1 of 16 whispers", "1 hint"]
   tab.click("Rivers")
   expect tab.attribute(css("nav .star-row"), "aria-label") == "2 of 3 stars"
+}
+
+// This is written out too. It has every kind of move, and every kind of hint about labels.
+const logbook_with_every_move = `{"moves":{"prattle":[{"cross_off":[0,0,"hushing"]},{"label_hint":[0,{"restore":[{"part":0,"label":"hushing"}]}]},{"label_hint":[0,{"whisper":"peta"}]},{"whisper":[0,"ha"]},{"label_hint":[0,{"cross_off":[[{"cross":{"part":0,"label":"softening"},"evidence":{"said":"ha","predicted":"ha","heard":"a"},"was_penciled":false},{"cross":{"part":0,"label":"soft_start"},"evidence":{"said":"ha","predicted":"ha","heard":"a"},"was_penciled":false},{"cross":{"part":0,"label":"raising"},"evidence":{"said":"ha","predicted":"ha","heard":"a"},"was_penciled":false},{"cross":{"part":0,"label":"clipping"},"evidence":{"said":"ha","predicted":"h","heard":"a"},"was_penciled":false},{"cross":{"part":0,"label":"trailing_off"},"evidence":{"said":"ha","predicted":"ha","heard":"a"},"was_penciled":false}],1]}]},{"label_hint":[0,{"pencil":["hushing"]}]},{"check":0},{"cross_off":[1,0,"hushing"]},{"restore":[1,0,"hushing"]},{"pencil":[1,0,"clipping"]},{"check":1},{"pencil":[2,0,"softening"]},{"check":2},{"hint":1},{"whisper":[1,"moreo"]},{"whisper":[2,"wather"]},{"own_message":[2,"pehter"]},"own_hint"]},"best_stars":{"prattle":2}}`
+
+test "a saved game with every kind of move opens where it was left, and is saved in the same form" {
+  tab = open_tab("/?river=prattle")
+  tab.store(:local, "logbook", logbook_with_every_move)
+  tab.reload()
+  expect tab.is_visible("Heard from Natterby")
+  expect tab.attribute(css(".finale .star-row"), "aria-label") == "2 of 3 stars"
+  expect stars(tab) == ["No wrong labels", "3 of 10 whispers", "5 hints"]
+  expect tab.texts(css(".asked")) == ["peter from Natterby"]
+  expect tab.texts(css(".clue")) == ["Put “drop h everywhere” to work for you."]
+
+  whisper(tab, "Natterby", "pehter")
+  expect tab.has_text(css(".own"), "It arrived intact.")
+  expect tab.stored(:local, "logbook")
+    == logbook_with_every_move.replace(`"own_hint"]`, `"own_hint",{"whisper":[2,"pehter"]}]`)
 }

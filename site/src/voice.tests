@@ -1,5 +1,5 @@
-import test_tabs { open_tab, wait }
-import ./player { notes, start_whisper, whisper }
+import test_tabs { BrowserTab, open_tab, wait }
+import ./player { choose_river, notes, start_over, start_whisper, whisper }
 
 data MuteVoice {}
 
@@ -32,5 +32,21 @@ test "the browser's own voice can be used" with test_tabs {
   tab = open_tab("/")
   tab.click("Voice")
   whisper(tab, "Chinwag", "hello")
-  expect notes(tab) == ["hello → ello"] and tab.attribute("Voice", "aria-pressed") == "true"
+  expect notes(tab) == ["hello → ello"] and is_voice_on(tab)
+}
+
+fn is_voice_on(tab: BrowserTab) -> Bool { tab.attribute("Voice", "aria-pressed") == "true" }
+
+test "the voice stays on after a reload, on another river, and after starting over"
+    with test_tabs, Voice = MuteVoice {} {
+  tab = open_tab("/")
+  expect not is_voice_on(tab)
+  tab.click("Voice")
+  tab.reload()
+  expect is_voice_on(tab)
+  choose_river(tab, "The Tattle")
+  expect is_voice_on(tab)
+  whisper(tab, "Inkling", "bad")
+  start_over(tab)
+  expect is_voice_on(tab)
 }

@@ -13,21 +13,25 @@ import ../rules/word { Word, max_letters }
 
 with test_tabs
 
-fn winning_moves(puzzle: Puzzle) -> List<Move> {
+fn labeling_moves(puzzle: Puzzle) -> List<Move> {
   var moves = List<Move>()
   for number, village in puzzle.river.villages {
     for part, label in village.reach { moves.push(:pencil(number, part, label)) }
     moves.push(:check(number))
   }
 
-  moves + puzzle.requests.map(request => Move.whisper(request.village, request.source))
+  moves
 }
 
 // Opens a saved game, since playing up to it would take far longer.
-fn open_won(id: RiverId, screen: (Int, Int)) -> BrowserTab {
+fn open_labeled(id: RiverId, screen: (Int, Int), is_won: Bool) -> BrowserTab {
   puzzle = id.plan().puzzle()
-  var saved = Logbook()
-  for move in winning_moves(puzzle) { saved.record(id.name(), puzzle, move) }
+  var moves = labeling_moves(puzzle), saved = Logbook()
+  if is_won {
+    moves += puzzle.requests.map(request => Move.whisper(request.village, request.source))
+  }
+
+  for move in moves { saved.record(id.name(), puzzle, move) }
 
   tab = open_blank_tab()
   tab.resize(screen.0, screen.1)
@@ -36,6 +40,8 @@ fn open_won(id: RiverId, screen: (Int, Int)) -> BrowserTab {
   wait(1s)
   tab
 }
+
+fn open_won(id: RiverId, screen: (Int, Int)) -> BrowserTab { open_labeled(id, screen, true) }
 
 // Names each sign, label, bubble or banner that touches another, or isn't all on the map.
 fn clashes(tab: BrowserTab) -> List<Text> {
@@ -58,12 +64,13 @@ fn clashes(tab: BrowserTab) -> List<Text> {
 }
 
 test "on the narrowest phones, a long word at the mouth and the banner can both be read" {
-  tab = open_won(:mapped(:scandal), (320, 640))
+  (is_won, banner) = each((false, "… … …"), (true, "pirates like salt"))
+  tab = open_labeled(:mapped(:scandal), (320, 640), is_won)
   for (said, heard) in [("alexandra", "alexanutura"), ("mwmwmwmwmw", "muwumuwumuwumuwumuw")] {
     whisper(tab, "Tale End", said)
     expect tab.texts(css(".mouth .spelling")) == [heard]
-    expect tab.texts(css(".banner")) == ["pirates like salt"]
-    expect clashes(tab) == []
+    expect tab.texts(css(".banner")) == [banner]
+    expect clashes(tab) == [] and not tab.overflows_horizontally(css("html"))
   }
 }
 

@@ -129,6 +129,20 @@ test "at a waterfall, a hint counts pairs and crosses off each side's own labels
   expect crosses(tab, part: 1) == ["drop consonant at the end"]
 }
 
+test "at a waterfall, a hint restores each side's own labels, and offers a word for the pairs" {
+  tab = at_loose_lip()
+  toggle_cross(tab, "l → r between vowels", part: 0)
+  toggle_cross(tab, "drop vowel at the end", part: 1)
+  expect press_hint(tab) == [
+    "Restored 2 labels that the notebook doesn't rule out.",
+    "Above the falls: l → r between vowels.",
+    "Below the falls: drop vowel at the end.",
+  ]
+  expect press_hint(tab) == [
+    "Try whispering ilenka, which Hint puts in the box. The pairs that fit don't all agree on it.",
+  ]
+}
+
 test "the word that came with a rejection is enough to put a waterfall's labels in order" {
   tab = at_loose_lip()
   pencil(tab, "Loose Lip to the falls", "drop vowel at the end")
@@ -177,6 +191,15 @@ test "another village's words don't count, and starting over leaves no cross and
   expect hint(tab) == [] and tab.value("Word") == "" and stars(tab)[2] == "No hints"
   tab.type("Village", "Natterby")
   expect crosses(tab) == []
+}
+
+test "a hint's word stays in the box at another village, but the hint shows only at its own" {
+  tab = open_tab("/")
+  expect press_hint(tab) == offer_of("peta") and tab.value("Word") == "peta"
+  tab.type("Village", "Earshot")
+  expect hint(tab) == [] and tab.value("Word") == "peta"
+  tab.type("Village", "Chinwag")
+  expect hint(tab) == offer_of("peta") and stars(tab)[2] == "1 hint"
 }
 
 test "starting over leaves a word in the box if the player typed it" {

@@ -29,6 +29,14 @@ test "a garbled message is followed down the river, to show where it went wrong"
   expect requests(tab) == ["more from Earshot", "water from Natterby"]
 }
 
+test "a word that wears away is followed down to silence" {
+  tab = labeled_tab()
+  whisper(tab, "Earshot", "ha")
+  expect tab.texts(css(".mouth")) == ["From Earshot: silence"]
+  expect tab.texts(css(".journey li"))
+    == ["You whispered ha", "drop vowel at the end h", "drop h everywhere silence"]
+}
+
 test "a message is delivered when it arrives, and the ship flies it" {
   tab = labeled_tab()
   start_whisper(tab, "Natterby", "wahter")

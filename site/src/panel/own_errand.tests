@@ -129,6 +129,29 @@ test "its hints work back to a word that delivers it, outlast a reload, and cost
   expect is_delivered(tab) and stars(tab) == clean_win
 }
 
+test "a reload opens at its village, with all of its hints, until it's delivered" {
+  set_time_limit(2m)
+  tab = open_tab("/?river=rumor")
+  win(tab, Level.rumor.plan().puzzle())
+  ask_for(tab, "Nosey End", "hans")
+  for _ in 0..4 { tab.click("Hint") }
+  all_four: List<Text> = [
+    "Put “s → h at the start” to work for you.",
+    "Your word could reach that stretch as sans.",
+    "Put “drop consonant at the end” to work for you.",
+    "Your word could reach that stretch as sansh.",
+  ]
+  expect clues(tab) == all_four and tab.is_disabled("Hint") and stars(tab)[2] == "No hints"
+  tab.reload()
+  expect tab.is_visible("Heard from Nosey End") and clues(tab) == all_four
+
+  whisper(tab, "Nosey End", "sanst")
+  expect is_delivered(tab)
+  tab.reload()
+  expect tab.is_visible("Heard from Jawbridge")
+  expect tab.texts(css(".mouth")) == ["From Nosey End: hans It arrived intact."]
+}
+
 test "only its own village has its Hint button, and the request leads back there" {
   tab = won_tab()
   ask_for(tab, "Earshot", "kate")

@@ -3,24 +3,26 @@ import ./puzzle { two_messages }
 import ./river_id { RiverId }
 import ./word
 
-fn Game.label(edit self, village: Int, labels: [Change]) {
-  for part, label in labels { @pencil(village, part, label) }
-  @check(village)
+// Pencils in a village's labels, right or wrong, and checks them.
+pub fn guess(edit game: Game, village: Int, labels: [Change]) {
+  for part, label in labels { game.pencil(village, part, label) }
+  game.check(village)
 }
 
-pub fn charted_game() -> Game {
-  var game = Game(two_messages())
-  game.label(0, [:hushing])
-  game.label(1, [:softening, :clipping])
-  game.label(2, [:puffing])
+pub fn truly_labeled(puzzle: Puzzle) -> Game {
+  var game = Game(puzzle)
+  for number, village in puzzle.river.villages { guess(edit game, number, village.reach) }
+
   game
 }
 
+pub fn charted_game() -> Game { truly_labeled(two_messages()) }
+
 test "labels are checked from the sea upward" {
   var game = Game(two_messages())
-  game.label(2, [:puffing])
+  guess(edit game, 2, [:puffing])
   expect game.standing(2) == :waiting_for(0)
-  game.label(0, [:hushing])
+  guess(edit game, 0, [:hushing])
   expect game.standing(2) == :ready([:puffing])
   game.check(2)
   expect game.standing(2) == :confirmed and not game.is_charted()
@@ -29,25 +31,25 @@ test "labels are checked from the sea upward" {
 // On The Rumor, Nosey End (2) flows into Quipton (1), and that into Jawbridge (0).
 test "a label waits for the next village down, even when the one by the sea is confirmed" {
   var game = Game(Level.rumor.plan().puzzle())
-  game.label(0, [:sighing])
-  game.label(2, [each(Change.trailing_off, Change.puffing)])
+  guess(edit game, 0, [:sighing])
+  guess(edit game, 2, [each(Change.trailing_off, Change.puffing)])
   expect game.standing(2) == :waiting_for(1) and game.rejections.is_empty()
-  game.label(1, [:hushing])
+  guess(edit game, 1, [:hushing])
   expect game.standing(2) is :ready(_)
 }
 
 test "both stretches of a waterfall need a label before either is checked" {
   var game = Game(two_messages())
-  game.label(0, [:hushing])
-  game.label(1, [:softening])
+  guess(edit game, 0, [:hushing])
+  guess(edit game, 1, [:softening])
   expect game.standing(1) == :blank and game.rejections.is_empty()
 }
 
 test "a rejection puts its word in the notebook, and counts only once" {
   var game = Game(two_messages())
-  game.label(0, [:clipping])
-  game.label(0, [:softening])
-  game.label(0, [:clipping])
+  guess(edit game, 0, [:clipping])
+  guess(edit game, 0, [:softening])
+  guess(edit game, 0, [:clipping])
   expect game.standing(0) == :rejected(Evidence { said: "ata", predicted: "at", heard: "ata" })
   expect game.rejections.size == 2 and game.notes.size == 2
   expect game.notes[0] == Note { village: 0, said: "ata", heard: "ata", purpose: :evidence }
@@ -55,7 +57,7 @@ test "a rejection puts its word in the notebook, and counts only once" {
 
 test "a confirmed label can't be changed, and one that isn't on offer can't be written" {
   var game = Game(two_messages())
-  game.label(0, [:hushing])
+  guess(edit game, 0, [:hushing])
   game.pencil(0, 0, none)
   game.pencil(2, 0, :raising)
   expect game.surveys[0].labels == [some(Change.hushing)] and game.surveys[2].labels[0] is none
@@ -86,7 +88,7 @@ test "crossing off the penciled label rubs it out, and choosing it again restore
 test "a confirmed stretch takes no cross, and nor does a label that isn't on offer" {
   var game = Game(two_messages())
   game.cross_off(0, 0, :puffing)
-  game.label(0, [:hushing])
+  guess(edit game, 0, [:hushing])
   before = copy game
   game.cross_off(0, 0, :hushing)
   game.restore(0, 0, :puffing)
@@ -96,11 +98,11 @@ test "a confirmed stretch takes no cross, and nor does a label that isn't on off
 
 test "a rejected label that's crossed off and chosen again is still rejected, and only once" {
   var game = Game(two_messages())
-  game.label(0, [:clipping])
+  guess(edit game, 0, [:clipping])
   before = copy game
   game.cross_off(0, 0, :clipping)
   expect game.standing(0) == :blank
-  game.label(0, [:clipping])
+  guess(edit game, 0, [:clipping])
   expect game == before
 }
 
@@ -157,8 +159,7 @@ test "each message has its own hints" {
 // The claims about hints cover only the calls that return, so this also shows that they do.
 test "any river can be won by typing the last hint for each message" (id: RiverId) {
   puzzle = id.plan().puzzle()
-  var game = Game(puzzle)
-  for number, village in puzzle.river.villages { game.label(number, village.reach) }
+  var game = truly_labeled(puzzle)
   for request in puzzle.requests {
     while game.has_another_clue(request) { game.take_hint(request.village) }
     some(:spelling(_, spelling)) =

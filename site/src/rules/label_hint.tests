@@ -1,15 +1,10 @@
 import ./atlas { Level }
-
+import ./game { guess }
 import ./puzzle { Puzzle }
 import ./river { River, Village }
 import ./score { hints_used }
 
 fn new_game(level: Level) -> Game { Game(level.plan().puzzle()) }
-
-fn Game.guess(edit self, village: Int, labels: [Change]) {
-  for part, label in labels { @pencil(village, part, label) }
-  @check(village)
-}
 
 // A line for each label that the next hint would cross off, and one for how many labelings fit.
 fn rulings(game: Game, village: Int) -> List<Text> {
@@ -25,7 +20,7 @@ fn rulings(game: Game, village: Int) -> List<Text> {
 test "a village has hints from when the water below it is confirmed until it's confirmed itself" {
   var game = new_game(:prattle)
   expect next_hint(game, 0) is not none and next_hint(game, 1) is none
-  game.guess(0, [:hushing])
+  guess(edit game, 0, [:hushing])
   expect next_hint(game, 0) is none and next_hint(game, 1) is not none
 }
 
@@ -52,15 +47,15 @@ test "crosses that aren't ruled out are restored first, whether their labels are
 
 test "each side of a waterfall loses only the labels that no fitting pair has there" {
   var game = new_game(:chatter)
-  game.guess(0, [:slurring])
+  guess(edit game, 0, [:slurring])
   game.whisper(1, "molo")
   expect rulings(game, 1) == ["0 rolling", "0 swallowing", "1 trailing_off", "16 fit"]
 }
 
 test "a lone labeling is penciled once the rest are crossed off, and a rejection's word counts" {
   var game = new_game(:chatter)
-  game.guess(0, [:slurring])
-  game.guess(1, [:clipping, :softening])
+  guess(edit game, 0, [:slurring])
+  guess(edit game, 1, [:clipping, :softening])
   some(:cross_off(rulings, 1)) = next_hint(game, 1) else panic("one pair should fit")
   expect rulings.size == 18 and rulings.count(ruling => ruling.was_penciled) == 2
   for ruling in rulings { game.cross_off(1, ruling.cross.part, ruling.cross.label) }
@@ -80,7 +75,7 @@ fn quiet_river(reach: List<Change>) -> Puzzle {
 test "rivers that have sounded the same so far give the same hints" {
   games = [Change.softening, :hushing, :purring].map(truth => {
     var game = Game(quiet_river([truth]))
-    game.guess(0, [:brightening])
+    guess(edit game, 0, [:brightening])
     game.whisper(1, "mimu")
     game.cross_off(1, 0, :clipping)
     game.cross_off(1, 0, :lowering)
@@ -125,7 +120,7 @@ test "restoring and crossing off count every time, and a repeated labeling doesn
 
 test "the same word counts again at another village, and each village remembers its own" {
   var game = new_game(:prattle)
-  game.guess(0, [:hushing])
+  guess(edit game, 0, [:hushing])
   for village in [1, 2, 1, 2] { expect press_hint(edit game, village) == :whisper("peta") }
   expect hints_used(game) == 2 and game.hints.is_empty()
 }
@@ -140,7 +135,7 @@ test "a hint stays in view until its own village's notebook grows, or the villag
   match each("whisper", "rejection", "confirmation") {
     "whisper" => game.whisper(0, "pata")
     "rejection" => game.check(0)
-    else => game.guess(0, [:hushing])
+    else => guess(edit game, 0, [:hushing])
   }
 
   expect game.hint_in_view(0) is none

@@ -1,6 +1,6 @@
 import ./atlas { Level }
+import ./game { Game, truly_labeled }
 import ./moves { Move, replay }
-import ./game { Game }
 import ./river_id { RiverId }
 import ./score { hints_used, stars_won, whispers_used }
 
@@ -88,12 +88,7 @@ test "it's delivered by a later word from its village, and never scores" (steps:
 
 test "at any village of any river, the last hint delivers a name that's accepted" (id: RiverId) {
   puzzle = id.plan().puzzle()
-  var game = Game(puzzle)
-  for number, village in puzzle.river.villages {
-    for part, label in village.reach { game.pencil(number, part, label) }
-    game.check(number)
-  }
-
+  var game = truly_labeled(puzzle)
   for request in puzzle.requests { game.whisper(request.village, request.source) }
   names: List<Word> = ["kate", "peter", "olaf", "isabella"]
   for village in puzzle.river.numbers() {

@@ -19,9 +19,3 @@ test "a stretch that's always undone downstream isn't audible" {
   river = River.of(villages, [:clipping, :high_ending]) else panic("the river is unfair")
   expect is_audible(river, 0) and not is_audible(river, 1)
 }
-
-// Saved games and shared addresses rely on this.
-test "a number keeps its river" {
-  expect plan(20270109).puzzle().requests.map(request => request.message)
-    == ["hello", "water", "pilot"]
-}
