@@ -35,16 +35,16 @@ test "a word can arrive as silence" {
 }
 
 test "a word that can't be whispered is explained, and left to be corrected" {
-  (typed, advice) = each(
+  (typed, complaint) = each(
     ("", "Type a word first. Any nonsense will do."),
     ("two words", "The river carries one word at a time, in the letters a to z."),
     ("abcdefghijk", "That's too much of a mouthful. Keep it to 10 letters."),
   )
   tab = open_tab("/")
   whisper(tab, "Chinwag", typed)
-  expect tab.is_visible(advice) and tab.value("Word") == typed and notes(tab).is_empty()
+  expect tab.is_visible(complaint) and tab.value("Word") == typed and notes(tab).is_empty()
   tab.type("Word", "pa")
-  expect not tab.is_visible(advice)
+  expect not tab.is_visible(complaint)
 }
 
 test "both boxes forgive the white space that's pasted with a word" {

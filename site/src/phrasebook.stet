@@ -8,7 +8,7 @@ import ./rules/wording { background, describe, formula, name_stretch }
 import ./spelling { Echo }
 
 pub view Phrasebook() {
-  if play.labeling is some(stretch) {
+  if play.phrasebook_stretch is some(stretch) {
     <Dialog class="phrasebook" aria-label="Phrasebook" on.close={play.close_phrasebook()}>
       <header>
         <h2>"What happens from {name_stretch(play.river, stretch)}?"</h2>

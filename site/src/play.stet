@@ -7,7 +7,7 @@ import ./map/chart { Chart }
 import ./rules/change { Change }
 import ./rules/logbook { Logbook }
 import ./rules/moves { Move, replay }
-import ./rules/own_message { choose_source }
+import ./rules/own_message { find_own_source }
 import ./rules/river { Stretch }
 import ./rules/river_id { RiverId, suggest }
 import ./rules/word { Word }
@@ -45,7 +45,7 @@ pub var village = 0
 pub live notes_here = @game.notebook(@village)
 
 // The stretch that the phrasebook is open for.
-pub var labeling: Stretch? = none
+pub var phrasebook_stretch: Stretch? = none
 
 pub data Voyage { village: Int, said: Word, earlier_moves: Size }
 pub var voyage: Voyage? = none
@@ -67,7 +67,7 @@ task follow_address {
   restart on router.url
 
   land()
-  @labeling = none
+  @phrasebook_stretch = none
   @id = addressed_river()
   @village = @game.next_village() else @game.own_wanted_at() else 0
   if router.query("river") != @river_name { router.replace("?river={@river_name}") }
@@ -93,10 +93,10 @@ pub fn walk_to(number: Int) {
 // A confirmed label can't be changed, so asking for one only takes the player to its village.
 pub fn open_phrasebook(stretch: Stretch) {
   @village = stretch.village
-  if not @game.surveys[stretch.village].is_confirmed { @labeling = stretch }
+  if not @game.surveys[stretch.village].is_confirmed { @phrasebook_stretch = stretch }
 }
 
-pub fn close_phrasebook() { @labeling = none }
+pub fn close_phrasebook() { @phrasebook_stretch = none }
 
 pub fn pencil(stretch: Stretch, label: Change?) {
   make(:pencil(stretch.village, stretch.part, label))
@@ -117,7 +117,7 @@ pub fn check() {
   if @game.is_charted() and @game.next_village() is some(next) { walk_to(next) }
 }
 
-pub fn ask_for_hint() { make(:hint(@village)) }
+pub fn ask_for_message_hint() { make(:hint(@village)) }
 
 pub fn ask_for_label_hint() {
   land()
@@ -127,7 +127,7 @@ pub fn ask_for_label_hint() {
 
 // Fails with a Refusal, and makes no move, if the message is no puzzle from this village.
 pub fn set_own_message(message: Word) {
-  make(:own_message(@village, choose_source(@river, @village, message)))
+  make(:own_message(@village, find_own_source(@river, @village, message)))
 }
 
 pub fn ask_for_own_hint() { make(:own_hint) }

@@ -21,7 +21,7 @@
 b { font: 700 1.05rem var(--font-heading) }
 p { margin: 0 }
 
-.advice { display: grid; gap: 0.4rem; margin-top: 0.7rem }
+.message-here { display: grid; gap: 0.4rem; margin-top: 0.7rem }
 .line { display: flex; align-items: center; justify-content: space-between; gap: 0.75rem }
 .line button { flex: none }
 

@@ -13,7 +13,7 @@ pub view Errand() {
     <div class="requests">
       for request in @requests key request.village { <RequestButton request={request}/> }
     </div>
-    <div class="advice" role="status">
+    <div class="message-here" role="status">
       match @requests.first_where(request => request.village == play.village) {
         none => <p class="muted">"No message is wanted from {play.name_of(play.village)}."</p>
         some(request) if play.game.is_delivered(request) => <Delivered/>
@@ -21,7 +21,7 @@ pub view Errand() {
           message={request.message}
           clues={play.game.clues_given(request)}
           has_another={play.game.has_another_clue(request)}
-          on.hint={play.ask_for_hint()}
+          on.hint={play.ask_for_message_hint()}
         />
       }
     </div>

@@ -4,7 +4,7 @@ import ../rules/own_message { Refusal }
 import ../rules/puzzle { Request }
 import ../rules/word { max_letters }
 import ./errand { Wanted }
-import ./whisper_form { advice }
+import ./whisper_form { complaint_about }
 
 fn explain(refusal: Refusal, message: Str) -> Text {
   village = play.name_of(play.village)
@@ -21,7 +21,7 @@ pub view OwnErrand() {
 
   fn submit() {
     message = word.read(@typed) catch problem {
-      @complaint = advice(problem)
+      @complaint = complaint_about(problem)
       return
     }
 

@@ -5,7 +5,7 @@ import ../rules/river { Evidence, Stretch }
 import ../rules/word { Word }
 import ../rules/wording { formula, name_stretch }
 import ../spelling { Spelling }
-import ./advice { Advice }
+import ./label_hints { LabelHints }
 
 pub view Survey(on.offer: Word) {
   live standing = play.game.standing(play.village)
@@ -31,7 +31,7 @@ pub view Survey(on.offer: Word) {
         :confirmed => <Confirmation/>
       }
     </div>
-    if play.game.can_be_hinted(play.village) { <Advice on.offer={on.offer(value)}/> }
+    if play.game.can_be_hinted(play.village) { <LabelHints on.offer={on.offer(value)}/> }
   </section>
 }
 

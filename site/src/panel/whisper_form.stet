@@ -4,7 +4,7 @@ import ../play
 import ../rules/nonsense { make_up_word }
 import ../rules/word { Problem, max_letters }
 
-pub table advice(problem: Problem) -> Text {
+pub table complaint_about(problem: Problem) -> Text {
   :blank       => "Type a word first. Any nonsense will do."
   :not_letters => "The river carries one word at a time, in the letters a to z."
   :too_long    => "That's too much of a mouthful. Keep it to {max_letters} letters."
@@ -42,7 +42,7 @@ pub view WhisperForm(edit draft: Draft) {
       <input
         id="word"
         aria-label="Word"
-        aria-describedby="word-advice"
+        aria-describedby="word-complaint"
         aria-invalid={if @draft.problem is not none { "true" }}
         placeholder="a made-up word"
         autocomplete="off"
@@ -62,8 +62,8 @@ pub view WhisperForm(edit draft: Draft) {
       </button>
       <button class="primary">"Whisper"</button>
     </div>
-    <p id="word-advice" class="danger" role="alert">
-      if @draft.problem is some(problem) { {advice(problem)} }
+    <p id="word-complaint" class="danger" role="alert">
+      if @draft.problem is some(problem) { {complaint_about(problem)} }
     </p>
   </form>
 }

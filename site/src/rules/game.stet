@@ -22,7 +22,7 @@ pub data Cross is Json { part: Int, label: Change }
 pub data Survey { labels: List<Change?>, crosses: List<Cross> = [], is_confirmed: Bool = false }
 
 // A hint about a village's labels, which was given when its notebook had `notes_seen` words.
-pub data Advice { village: Int, hint: LabelHint, notes_seen: Int, is_repeat: Bool }
+pub data GivenLabelHint { village: Int, hint: LabelHint, notes_seen: Int, is_repeat: Bool }
 
 pub type Game {
   pub readonly puzzle: Puzzle,
@@ -30,8 +30,8 @@ pub type Game {
   pub readonly notes: List<Note> = [],
   pub readonly rejections: List<Rejection> = [],
   // The village of each hint that was given about a message.
-  pub readonly hints: List<Int> = [],
-  pub readonly advice: List<Advice> = [],
+  pub readonly message_hints: List<Int> = [],
+  pub readonly label_hints: List<GivenLabelHint> = [],
   pub readonly own: OwnMessage? = none,
 }
   claim @surveys.size == @puzzle.river.villages.size
@@ -83,8 +83,8 @@ pub spec fn keeps_progress(before: Game, after: Game) -> Bool {
     }
     and after.notes.starts_with(before.notes)
     and after.rejections.starts_with(before.rejections)
-    and after.hints.starts_with(before.hints)
-    and after.advice.starts_with(before.advice)
+    and after.message_hints.starts_with(before.message_hints)
+    and after.label_hints.starts_with(before.label_hints)
 }
 
 // Every label is from the phrasebook and isn't crossed off, and a confirmed one is true.
@@ -112,8 +112,8 @@ pub fn Game.new(puzzle: Puzzle) -> Game {
     survey.crosses.is_empty() and every label in survey.labels { label is none }
   }
 
-  claim result.notes.is_empty() and result.rejections.is_empty() and result.hints.is_empty()
-  claim result.advice.is_empty() and result.own is none
+  claim result.notes.is_empty() and result.rejections.is_empty() and result.message_hints.is_empty()
+  claim result.label_hints.is_empty() and result.own is none
 
   surveys = puzzle.river.villages.map(village => {
     Survey { labels: List<Change?>.filled(village.reach.size, none) }
@@ -386,7 +386,7 @@ pub fn Game.check(edit self, village: Int) {
   }
 
   claim every other, survey in old @surveys { other == village or @surveys[other] == survey }
-  claim @hints == old @hints and @advice == old @advice
+  claim @message_hints == old @message_hints and @label_hints == old @label_hints
 
   :ready(labels) = @standing(village) else return
   if @puzzle.river.judge(village, labels) is some(evidence) {
@@ -433,11 +433,11 @@ pub fn Game.clues_given(self, request: Request) -> List<Clue> {
   claim never panics except ["deep recursion"]
 
   // A message shows one clue for each hint that was taken at its own village.
-  spec taken = @hints.count(village => village == request.village)
+  spec taken = @message_hints.count(village => village == request.village)
   claim result == @puzzle.clues(request)[..min(taken, @puzzle.clues(request).size)]
 
   var clues = @puzzle.clues(request)
-  clues.truncate(@hints.count(village => village == request.village))
+  clues.truncate(@message_hints.count(village => village == request.village))
   clues
 }
 
@@ -461,7 +461,7 @@ pub fn Game.has_another_clue(self, request: Request) -> Bool {
     and @clues_given(request).size < @puzzle.clues(request).size
 }
 
-pub fn Game.take_hint(edit self, village: Int) {
+pub fn Game.take_message_hint(edit self, village: Int) {
   // A hint shows the next clue for that village's message, and nothing about any other.
   claim every request in @puzzle.requests {
     is_owed = request.village == village and (old self).has_another_clue(request)
@@ -469,15 +469,15 @@ pub fn Game.take_hint(edit self, village: Int) {
   }
 
   // It's counted against the player only if it shows something new.
-  claim @hints == old @hints
-    or @hints == old @hints + [village] and any request in @puzzle.requests {
+  claim @message_hints == old @message_hints
+    or @message_hints == old @message_hints + [village] and any request in @puzzle.requests {
       @clues_given(request).size > (old self).clues_given(request).size
     }
 
-  claim self == Game { ..old self, hints: @hints }
+  claim self == Game { ..old self, message_hints: @message_hints }
 
   if @puzzle.requests.any(request => request.village == village and @has_another_clue(request)) {
-    @hints.push(village)
+    @message_hints.push(village)
   }
 }
 
@@ -588,7 +588,7 @@ pub fn Game.take_label_hint(edit self, village: Int, hint: LabelHint) {
   claim if is_taken { @hint_in_view(village) == hint } else { self == old self }
 
   // It marks that village alone, and neither whispers, checks nor touches a message's hints.
-  claim is_only_marked(Game { ..old self, advice: @advice }, self, village)
+  claim is_only_marked(Game { ..old self, label_hints: @label_hints }, self, village)
 
   // Whatever was saved, it never crosses off a true label or pencils a false one.
   claim every part, truth in @puzzle.river.villages[village].reach {
@@ -639,12 +639,17 @@ pub fn Game.take_label_hint(edit self, village: Int, hint: LabelHint) {
   }
 
   is_repeat = @last_suggestion(village) == hint
-  @advice.push(Advice { village, hint, notes_seen: @notebook(village).size, is_repeat })
+  @label_hints.push(GivenLabelHint {
+    village,
+    hint,
+    notes_seen: @notebook(village).size,
+    is_repeat,
+  })
 }
 
 // The word or labeling that a village was last given, whatever hints it has had since.
 fn Game.last_suggestion(self, village: Int) -> LabelHint? {
-  @advice.last_where(
+  @label_hints.last_where(
     given => given.village == village and given.hint is :whisper(_) | :pencil(_)
   )?.hint
 }
@@ -653,7 +658,7 @@ fn Game.last_suggestion(self, village: Int) -> LabelHint? {
 pub fn Game.hint_in_view(self, village: Int) -> LabelHint? {
   require @puzzle.river.has(village)
 
-  latest = try @advice.last_where(given => given.village == village)
+  latest = try @label_hints.last_where(given => given.village == village)
   if @surveys[village].is_confirmed or @notebook(village).size > latest.notes_seen { return none }
   latest.hint
 }

@@ -136,21 +136,21 @@ test "any word that arrives as the message will do" {
 
 test "hints are given one at a time, and only while they can help" {
   var early = Game(two_messages())
-  early.take_hint(1)
-  expect early.hints.is_empty()
+  early.take_message_hint(1)
+  expect early.message_hints.is_empty()
 
   var game = charted_game()
   game.whisper(2, "pak")
-  for village in [0, 2, 1] { game.take_hint(village) }
+  for village in [0, 2, 1] { game.take_message_hint(village) }
   expect game.clues_given(game.puzzle.requests[0]) == [:nudge(:hushing)]
-  for _ in 0..9 { game.take_hint(1) }
-  expect game.hints == [1, 1, 1, 1]
+  for _ in 0..9 { game.take_message_hint(1) }
+  expect game.message_hints == [1, 1, 1, 1]
 }
 
 test "each message has its own hints" {
   var game = charted_game()
   [west, east] = two_messages().requests else panic("the fork has two messages")
-  for village in [1, 1, 1, 2] { game.take_hint(village) }
+  for village in [1, 1, 1, 2] { game.take_message_hint(village) }
   expect game.clues_given(west)
     == [:nudge(:hushing), :spelling(:hushing, "math"), :nudge(:clipping)]
   expect game.clues_given(east) == [:nudge(:hushing)]
@@ -161,7 +161,7 @@ test "any river can be won by typing the last hint for each message" (id: RiverI
   puzzle = id.plan().puzzle()
   var game = truly_labeled(puzzle)
   for request in puzzle.requests {
-    while game.has_another_clue(request) { game.take_hint(request.village) }
+    while game.has_another_clue(request) { game.take_message_hint(request.village) }
     some(:spelling(_, spelling)) =
       game.clues_given(request).last() else panic("no word was spelled")
     game.whisper(request.village, word.read(spelling))

@@ -1,6 +1,10 @@
 // Decides whether any word that can be typed reaches the sea as a given message. There are too many
 // words to try, so it spells them a letter at a time, and follows only one of the beginnings that
 // leave the same thing to be done.
+//
+// It's for a message of the player's own, when the quick search in source.stet has found nothing.
+// It can't replace that one, since the two give different answers, and wild rivers are made from
+// `find_source`'s. Changing those would move the rivers.
 import ./change { Change, changed, changed_rest, edge, splits_at }
 import ./course { carried, carries_on }
 import ./word { Word, max_letters }

@@ -126,7 +126,7 @@ fn press_and_compare(edit game: Game, village: Int) -> LabelHint {
 
   expect game.hint_in_view(village) == hint and not game.surveys[village].is_confirmed
   expect game.notes == before.notes and game.rejections == before.rejections
-  expect game.hints == before.hints
+  expect game.message_hints == before.message_hints
   for other, survey in before.surveys { expect other == village or game.surveys[other] == survey }
   hint
 }

@@ -122,7 +122,7 @@ test "the same word counts again at another village, and each village remembers 
   var game = new_game(:prattle)
   guess(edit game, 0, [:hushing])
   for village in [1, 2, 1, 2] { expect press_hint(edit game, village) == :whisper("peta") }
-  expect hints_used(game) == 2 and game.hints.is_empty()
+  expect hints_used(game) == 2 and game.message_hints.is_empty()
 }
 
 test "a hint stays in view until its own village's notebook grows, or the village is confirmed" {

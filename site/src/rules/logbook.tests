@@ -45,7 +45,7 @@ test "every kind of hint about labels reads back as it was given" {
   }
 
   for village in [0, 1, 0] { logbook.record_label_hint("fork", two_messages(), village) }
-  hints = replay(two_messages(), logbook.moves_on("fork")).advice.map(given => given.hint)
+  hints = replay(two_messages(), logbook.moves_on("fork")).label_hints.map(given => given.hint)
   expect hints
     is [:restore(_), :whisper(_), :cross_off(_, 2), :whisper(_), :cross_off(_, 1), :pencil(_)]
   expect Logbook.read(json.encode(logbook)) == logbook

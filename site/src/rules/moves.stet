@@ -8,10 +8,12 @@ import ./puzzle { Puzzle }
 import ./score { hints_used, later_whispers_are_free, stars_won, whisper_allowance, whispers_used }
 import ./word { Word }
 
+// The names of these cases are in saved games.
 pub type Move =
   | whisper(village: Int, said: Word)
   | pencil(village: Int, part: Int, label: Change?)
   | check(village: Int)
+  // This is a hint about the message that the ship wants from a village.
   | hint(village: Int)
   | cross_off(village: Int, part: Int, label: Change)
   | restore(village: Int, part: Int, label: Change)
@@ -71,7 +73,7 @@ fn make(edit game: Game, move: Move) {
     :whisper(village, said) if game.puzzle.river.has(village) => game.whisper(village, said)
     :check(village) if game.puzzle.river.has(village) => game.check(village)
     :pencil(village, part, label) => game.pencil(village, part, label)
-    :hint(village) => game.take_hint(village)
+    :hint(village) => game.take_message_hint(village)
     :cross_off(village, part, label) => game.cross_off(village, part, label)
     :restore(village, part, label) => game.restore(village, part, label)
     :label_hint(village, hint) if game.puzzle.river.has(village) =>

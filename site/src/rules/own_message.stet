@@ -11,7 +11,7 @@ pub data OwnMessage { request: Request, earlier_notes: Int, hints: Int = 0 }
 pub type Refusal = gets_through | out_of_reach
 
 // Finds a word that arrives as the message, or says why the message makes no puzzle.
-pub fn choose_source(river: River, village: Int, message: Word) -> Word {
+pub fn find_own_source(river: River, village: Int, message: Word) -> Word {
   require river.has(village)
 
   claim if succeeds { river.echo(village, result) == message.bytes }
@@ -25,7 +25,7 @@ pub fn choose_source(river: River, village: Int, message: Word) -> Word {
 
   if river.hear(village, message) == message { fail Refusal.gets_through }
 
-  // The partial search goes first, since it spares the letters that it can, and so needs fewer
+  // The quick search goes first, since it spares the letters that it can, and so needs fewer
   // hints.
   course = river.course(village)
   if find_source(course, message) is some(source) { return source }

@@ -16,15 +16,15 @@ const winning_moves: List<Move> = [
 
 fn after_winning(moves: [Move]) -> Game { replay(prattle, winning_moves + moves) }
 
-expect choose_source(prattle.river, 1, "kate") == "katea"
-expect choose_source(prattle.river, 2, "potato") == "pohtahto"
-expect choose_source(prattle.river, 1, "tom") fails Refusal.gets_through
-expect choose_source(prattle.river, 2, "kim") fails Refusal.gets_through
-expect choose_source(prattle.river, each(0..3), "hannah") fails Refusal.out_of_reach
-expect choose_source(prattle.river, 1, "evangelina") fails Refusal.out_of_reach
+expect find_own_source(prattle.river, 1, "kate") == "katea"
+expect find_own_source(prattle.river, 2, "potato") == "pohtahto"
+expect find_own_source(prattle.river, 1, "tom") fails Refusal.gets_through
+expect find_own_source(prattle.river, 2, "kim") fails Refusal.gets_through
+expect find_own_source(prattle.river, each(0..3), "hannah") fails Refusal.out_of_reach
+expect find_own_source(prattle.river, 1, "evangelina") fails Refusal.out_of_reach
 
 test "a source keeps the message's letters, where the river would let it change them" {
-  expect choose_source(Level.babble.plan().puzzle().river, 3, "keep") == "kaep"
+  expect find_own_source(Level.babble.plan().puzzle().river, 3, "keep") == "kaep"
 }
 
 test "no message can be set before the river is won" {
@@ -44,7 +44,7 @@ test "hints are given one at a time, and only while they can help" {
   expect game.own_clues_given() == [:nudge(:hushing)]
   for _ in 0..5 { game.take_own_hint() }
   expect game.own_clues_given() == [:nudge(:hushing), :spelling(:hushing, "pehter")]
-  expect game.own?.hints == 2 and game.hints.is_empty()
+  expect game.own?.hints == 2 and game.message_hints.is_empty()
 
   delivered = after_winning([:own_message(2, "pehter"), :whisper(2, "pether"), :own_hint])
   expect delivered.own_clues_given().is_empty()
@@ -70,7 +70,7 @@ test "it's delivered by a later word from its village, and never scores" (steps:
         if wanted == (village, prattle.river.hear(village, saying.said)) { is_delivered = true }
       }
       :ask(village, saying) => {
-        source = choose_source(prattle.river, village, saying.said) catch _ { continue }
+        source = find_own_source(prattle.river, village, saying.said) catch _ { continue }
         moves.push(:own_message(village, source))
         wanted = (village, saying.said)
         is_delivered = false
@@ -93,7 +93,7 @@ test "at any village of any river, the last hint delivers a name that's accepted
   names: List<Word> = ["kate", "peter", "olaf", "isabella"]
   for village in puzzle.river.numbers() {
     for name in names {
-      game.set_own(village, choose_source(puzzle.river, village, name) catch _ { continue })
+      game.set_own(village, find_own_source(puzzle.river, village, name) catch _ { continue })
       expect game.own?.request.message == name and not game.is_own_delivered()
       while game.has_another_own_clue() { game.take_own_hint() }
       some(:spelling(_, spelling)) = game.own_clues_given().last() else panic("no word was spelled")

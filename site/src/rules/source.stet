@@ -1,4 +1,9 @@
-// Works backward from a message to a word that a river would turn into it.
+// Works backward from a message to a word that a river would turn into it. This search is quick and
+// spares the letters that it can, but it misses some words. So a message of the player's own, which
+// is refused only if there's no such word at all, falls back on the full search in goal.stet.
+//
+// Wild rivers get their messages from this one. Any change to what `find_source` answers, even one
+// that only finds more words, can move those rivers under their addresses and saved games.
 import ./change { Change }
 import ./course { carried, carry }
 import ./word { Word }

@@ -63,7 +63,7 @@ fn choose_sources(river: River, edit rng: Rng) -> List<(Int, Word)>? {
   var messages = copy vocabulary.messages, sources = List<(Int, Word)>()
   rng.shuffle(edit messages)
   for spring in river.springs() {
-    source = try choose_source(river.course(spring), messages)
+    source = try pick_cunning_source(river.course(spring), messages)
     sources.push((spring, source))
     messages.retain(message => message != river.hear(spring, source))
   }
@@ -72,7 +72,7 @@ fn choose_sources(river: River, edit rng: Rng) -> List<(Int, Word)>? {
 }
 
 // Picks the most cunning of the first few messages that the course would garble, but could deliver.
-fn choose_source(changes: [Change], messages: [Text]) -> Word? {
+fn pick_cunning_source(changes: [Change], messages: [Text]) -> Word? {
   var found = List<Word>()
   for message in messages {
     if carry(changes, message) == message { continue }

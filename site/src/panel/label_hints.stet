@@ -9,13 +9,13 @@ import ../spelling { Spelling }
 
 live is_waterfall = play.river.villages[play.village].reach.size == 2
 
-pub view Advice(on.offer: Word) {
+pub view LabelHints(on.offer: Word) {
   fn ask() {
     play.ask_for_label_hint()
     if play.game.hint_in_view(play.village) is some(:whisper(word)) { on.offer(word) }
   }
 
-  <div class="advice">
+  <div class="label-hints">
     <button class="small" on.click={ask()}><Icon name={icons.lightbulb}/>"Hint"</button>
     <div class="hint" role="status">
       match play.game.hint_in_view(play.village) {

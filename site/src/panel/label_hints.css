@@ -1,4 +1,4 @@
-.advice { display: grid; justify-items: start; gap: 0.5rem }
+.label-hints { display: grid; justify-items: start; gap: 0.5rem }
 
 .hint { display: grid; justify-self: stretch; gap: 0.4rem; padding-left: 0.6rem; border-left: 3px solid var(--changed-wash) }
 .hint:empty { margin-top: -0.5rem; border: none }
