@@ -5,6 +5,7 @@ import storage
 import time { Date }
 import ./map/chart { Chart }
 import ./rules/change { Change }
+import ./rules/game { MessageId }
 import ./rules/logbook { Logbook }
 import ./rules/moves { Move, replay }
 import ./rules/own_message { find_own_source }
@@ -117,7 +118,12 @@ pub fn check() {
   if @game.is_charted() and @game.next_village() is some(next) { walk_to(next) }
 }
 
-pub fn ask_for_message_hint() { make(:hint(@village)) }
+pub fn ask_for_message_hint(message: MessageId) {
+  match message {
+    :ship(village) => make(:hint(village))
+    :own => make(:own_hint)
+  }
+}
 
 pub fn ask_for_label_hint() {
   land()
@@ -129,8 +135,6 @@ pub fn ask_for_label_hint() {
 pub fn set_own_message(message: Word) {
   make(:own_message(@village, find_own_source(@river, @village, message)))
 }
-
-pub fn ask_for_own_hint() { make(:own_hint) }
 
 pub fn whisper(said: Word) {
   earlier_moves = @history.size

@@ -1,7 +1,8 @@
 // The messages that have to reach the sea, once the whole river is labeled.
 import icons { Icon }
 import ../play
-import ../rules/puzzle { Clue, Request }
+import ../rules/game { MessageId }
+import ../rules/puzzle { Request }
 import ../rules/wording { describe }
 import ../spelling { Spelling }
 
@@ -17,12 +18,7 @@ pub view Errand() {
       match @requests.first_where(request => request.village == play.village) {
         none => <p class="muted">"No message is wanted from {play.name_of(play.village)}."</p>
         some(request) if play.game.is_delivered(request) => <Delivered/>
-        some(request) => <Wanted
-          message={request.message}
-          clues={play.game.clues_given(request)}
-          has_another={play.game.has_another_clue(request)}
-          on.hint={play.ask_for_message_hint()}
-        />
+        some(request) => <Wanted id={:ship(request.village)} message={request.message}/>
       }
     </div>
   </section>
@@ -55,15 +51,21 @@ view Delivered() {
   </div>
 }
 
-pub view Wanted(message: Str, clues: [Clue], has_another: Bool, on.hint) {
+pub view Wanted(id: MessageId, message: Str) {
+  live has_another = play.game.has_another_clue(id)
+
   <div class="line">
     <p>"What could you whisper here, so that the mouth says "<b>{message}</b>"?"</p>
     // With `disabled`, the last hint would take the focus away.
-    <button class="small" aria-disabled={not has_another} on.click={if has_another { on.hint() }}>
+    <button
+      class="small"
+      aria-disabled={not @has_another}
+      on.click={if @has_another { play.ask_for_message_hint(id) }}
+    >
       <Icon name={icons.lightbulb}/>"Hint"
     </button>
   </div>
-  for i, clue in clues key i {
+  for i, clue in play.game.clues_given(id) key i {
     <p class="clue">
       match clue {
         :nudge(change) => "Put “{describe(change)}” to work for you."

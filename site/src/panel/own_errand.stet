@@ -72,11 +72,6 @@ view OwnRequest(request: Request) {
     }
   </div>
   if play.game.own_wanted_at() == play.village {
-    <Wanted
-      message={request.message}
-      clues={play.game.own_clues_given()}
-      has_another={play.game.has_another_own_clue()}
-      on.hint={play.ask_for_own_hint()}
-    />
+    <Wanted id={:own} message={request.message}/>
   }
 }

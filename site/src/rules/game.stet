@@ -27,13 +27,17 @@ pub data Survey { labels: List<Change?>, crosses: List<Cross> = [], is_confirmed
 // A hint about a village's labels, which was given when its notebook had `notes_seen` words.
 pub data GivenLabelHint { village: Int, hint: LabelHint, notes_seen: Int, is_repeat: Bool }
 
+// The ship wants at most one message from each village, and the player has at most one of their
+// own.
+pub type MessageId = ship(village: Int) | own
+
 pub type Game {
   pub readonly puzzle: Puzzle,
   pub readonly surveys: List<Survey>,
   pub readonly notes: List<Note> = [],
   pub readonly rejections: List<Rejection> = [],
-  // The village of each hint that was given about a message.
-  pub readonly message_hints: List<Int> = [],
+  // For each hint that was given about a message, this says which one.
+  pub readonly message_hints: List<MessageId> = [],
   pub readonly label_hints: List<GivenLabelHint> = [],
   pub readonly own: OwnMessage? = none,
 }
@@ -67,7 +71,6 @@ pub type Game {
   claim if @own is some(own) {
     is_puzzling(@puzzle.river, own.request)
       and 0 <= own.earlier_notes <= @notes.size
-      and own.hints >= 0
       and every survey in @surveys { survey.is_confirmed }
   }
   claim every method { keeps_progress(old self, self) }
@@ -86,7 +89,7 @@ pub spec fn keeps_progress(before: Game, after: Game) -> Bool {
     }
     and after.notes.starts_with(before.notes)
     and after.rejections.starts_with(before.rejections)
-    and after.message_hints.starts_with(before.message_hints)
+    and after.ship_hints().starts_with(before.ship_hints())
     and after.label_hints.starts_with(before.label_hints)
 }
 

@@ -73,13 +73,13 @@ fn make(edit game: Game, move: Move) {
     :whisper(village, said) if game.puzzle.river.has(village) => game.whisper(village, said)
     :check(village) if game.puzzle.river.has(village) => game.check(village)
     :pencil(village, part, label) => game.pencil(village, part, label)
-    :hint(village) => game.take_message_hint(village)
+    :hint(village) => game.take_message_hint(:ship(village))
     :cross_off(village, part, label) => game.cross_off(village, part, label)
     :restore(village, part, label) => game.restore(village, part, label)
     :label_hint(village, hint) if game.puzzle.river.has(village) =>
       game.take_label_hint(village, hint)
     :own_message(village, source) if game.puzzle.river.has(village) => game.set_own(village, source)
-    :own_hint => game.take_own_hint()
+    :own_hint => game.take_message_hint(:own)
     else => {}
   }
 

@@ -5,8 +5,8 @@ import ./river { River }
 import ./source { find_source }
 import ./word { Word }
 
-// It was set when the game had `earlier_notes` notes, and has had `hints` hints since.
-pub data OwnMessage { request: Request, earlier_notes: Int, hints: Int = 0 }
+// It was set when the game had `earlier_notes` notes.
+pub data OwnMessage { request: Request, earlier_notes: Int }
 
 pub type Refusal = gets_through | out_of_reach
 

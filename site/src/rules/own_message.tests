@@ -41,13 +41,21 @@ test "a saved message that makes no puzzle leaves the earlier one standing" {
 test "hints are given one at a time, and only while they can help" {
   expect after_winning([:own_hint]) == after_winning([])
   var game = after_winning([:own_message(2, "pehter"), :own_hint])
-  expect game.own_clues_given() == [:nudge(:hushing)]
-  for _ in 0..5 { game.take_own_hint() }
-  expect game.own_clues_given() == [:nudge(:hushing), :spelling(:hushing, "pehter")]
-  expect game.own?.hints == 2 and game.message_hints.is_empty()
+  expect game.clues_given(:own) == [:nudge(:hushing)]
+  for _ in 0..5 { game.take_message_hint(:own) }
+  expect game.clues_given(:own) == [:nudge(:hushing), :spelling(:hushing, "pehter")]
+  expect game.message_hints == [:own, :own] and hints_used(game) == 0
 
   delivered = after_winning([:own_message(2, "pehter"), :whisper(2, "pether"), :own_hint])
-  expect delivered.own_clues_given().is_empty()
+  expect delivered.clues_given(:own).is_empty()
+}
+
+test "setting a message takes away the earlier one's hints, and leaves the ship's" {
+  (labeling, delivering) = (winning_moves[..6], winning_moves[6..])
+  playing_on: List<Move> = [:own_message(1, "katea"), :own_hint, :own_message(1, "annao")]
+  game = replay(prattle, labeling + [:hint(1)] + delivering + playing_on)
+  expect game.clues_given(:own).is_empty() and game.clues_given(:ship(1)) == [:nudge(:clipping)]
+  expect hints_used(game) == 1
 }
 
 // There are few words and villages, so that the steps often meet.
@@ -95,8 +103,8 @@ test "at any village of any river, the last hint delivers a name that's accepted
     for name in names {
       game.set_own(village, find_own_source(puzzle.river, village, name) catch _ { continue })
       expect game.own?.request.message == name and not game.is_own_delivered()
-      while game.has_another_own_clue() { game.take_own_hint() }
-      some(:spelling(_, spelling)) = game.own_clues_given().last() else panic("no word was spelled")
+      while game.has_another_clue(:own) { game.take_message_hint(:own) }
+      some(:spelling(_, spelling)) = game.clues_given(:own).last() else panic("no word was spelled")
       game.whisper(village, word.read(spelling))
       expect game.is_own_delivered()
     }

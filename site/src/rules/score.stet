@@ -67,9 +67,9 @@ pub proof fn later_whispers_are_free(won: Game, later: Game) {
     and later.notes[..last + 1] == won.notes[..last + 1]
 }
 
-// A hint about labels is free if it only repeats a word or a labeling.
+// A hint is free if it's about a message of the player's own, or only repeats a word or a labeling.
 pub fn hints_used(game: Game) -> Int {
-  game.message_hints.size + game.label_hints.count(given => not given.is_repeat)
+  game.ship_hints().size + game.label_hints.count(given => not given.is_repeat)
 }
 
 // Whether a star has been earned, or in an unfinished game still could be.
@@ -86,7 +86,7 @@ pub fn stars_won(game: Game) -> Int? {
   spec stretches = game.puzzle.river.villages.sum(village => village.reach.size)
   spec earned = [
     game.rejections.size == 0,
-    game.message_hints.size == 0 and every given in game.label_hints { given.is_repeat },
+    game.ship_hints().size == 0 and every given in game.label_hints { given.is_repeat },
     whispers_used(game) <= 2 * stretches + 2 * game.puzzle.requests.size,
   ]
   claim (result is not none) == game.is_won()

@@ -3,24 +3,23 @@ import ../river_id { RiverId }
 
 test "hints are given one at a time, and only while they can help" {
   var early = Game(two_messages())
-  early.take_message_hint(1)
+  early.take_message_hint(:ship(1))
   expect early.message_hints.is_empty()
 
   var game = charted_game()
   game.whisper(2, "pak")
-  for village in [0, 2, 1] { game.take_message_hint(village) }
-  expect game.clues_given(game.puzzle.requests[0]) == [:nudge(:hushing)]
-  for _ in 0..9 { game.take_message_hint(1) }
-  expect game.message_hints == [1, 1, 1, 1]
+  for village in [0, 2, 1] { game.take_message_hint(:ship(village)) }
+  expect game.clues_given(:ship(1)) == [:nudge(:hushing)]
+  for _ in 0..9 { game.take_message_hint(:ship(1)) }
+  expect game.message_hints == List.filled(4, MessageId.ship(1))
 }
 
 test "each message has its own hints" {
   var game = charted_game()
-  [west, east] = two_messages().requests else panic("the fork has two messages")
-  for village in [1, 1, 1, 2] { game.take_message_hint(village) }
-  expect game.clues_given(west)
+  for village in [1, 1, 1, 2] { game.take_message_hint(:ship(village)) }
+  expect game.clues_given(:ship(1))
     == [:nudge(:hushing), :spelling(:hushing, "math"), :nudge(:clipping)]
-  expect game.clues_given(east) == [:nudge(:hushing)]
+  expect game.clues_given(:ship(2)) == [:nudge(:hushing)]
 }
 
 // The claims about hints cover only the calls that return, so this also shows that they do.
@@ -28,9 +27,10 @@ test "any river can be won by typing the last hint for each message" (id: RiverI
   puzzle = id.plan().puzzle()
   var game = truly_labeled(puzzle)
   for request in puzzle.requests {
-    while game.has_another_clue(request) { game.take_message_hint(request.village) }
+    message = MessageId.ship(request.village)
+    while game.has_another_clue(message) { game.take_message_hint(message) }
     some(:spelling(_, spelling)) =
-      game.clues_given(request).last() else panic("no word was spelled")
+      game.clues_given(message).last() else panic("no word was spelled")
     game.whisper(request.village, word.read(spelling))
   }
 

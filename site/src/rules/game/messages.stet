@@ -60,16 +60,18 @@ pub fn Game.set_own(edit self, village: Int, source: Word) {
   // It replaces any earlier message, and is wanted afresh, with no hint shown.
   spec asked = request_from(old @puzzle.river, village, source)
   claim if old @is_won() and asked is some(request) {
-    @own?.request == request and not @is_own_delivered() and @own_clues_given().is_empty()
+    @own?.request == request and not @is_own_delivered() and @clues_given(:own).is_empty()
   } else {
     self == old self
   }
 
-  claim self == Game { ..old self, own: @own }
+  claim self == Game { ..old self, own: @own, message_hints: @message_hints }
+  claim @ship_hints() == old @ship_hints()
 
   if not @is_won() { return }
   request = request_from(@puzzle.river, village, source) else return
   @own = OwnMessage { request, earlier_notes: @notes.size }
+  @message_hints = @ship_hints()
 }
 
 pub fn Game.is_own_delivered(self) -> Bool {
@@ -88,4 +90,35 @@ pub fn Game.is_own_just_delivered(self) -> Bool {
 // The village of the player's own message, until it's delivered.
 pub fn Game.own_wanted_at(self) -> Int? {
   if @is_own_delivered() { none } else { @own?.request.village }
+}
+
+// Returns none if there's no such message.
+fn Game.request_of(self, id: MessageId) -> Request? {
+  claim match id {
+    :ship(village) => every request: Request {
+      (result == request) == (@puzzle.requests.has(request) and request.village == village)
+    }
+    :own => result == @own?.request
+  }
+
+  match id {
+    :ship(village) => @puzzle.requests.first_where(request => request.village == village)
+    :own => @own?.request
+  }
+}
+
+// Whether a message has been asked for, and has yet to arrive.
+fn Game.is_wanted(self, id: MessageId) -> Bool {
+  claim result == match id {
+    :ship(village) => @is_charted() and any request in @puzzle.requests {
+      request.village == village and not @is_delivered(request)
+    }
+    :own => @own is not none and not @is_own_delivered()
+  }
+
+  request = @request_of(id) else return false
+  match id {
+    :ship(_) => @is_charted() and not @is_delivered(request)
+    :own => not @is_own_delivered()
+  }
 }
