@@ -1,7 +1,6 @@
 // The state of the game that's being played.
 import locale
 import router
-import storage
 import time { Date }
 import ./map/chart { Chart }
 import ./rules/change { Change }
@@ -9,23 +8,16 @@ import ./rules/game { MessageId }
 import ./rules/logbook { Logbook }
 import ./rules/moves { Move, replay }
 import ./rules/own_message { find_own_source }
+import ./rules/puzzle { Puzzle }
 import ./rules/river { Stretch }
 import ./rules/river_id { RiverId, suggest }
 import ./rules/word { Word }
+import ./saving { saved_logbook }
 import ./voice
 
-const logbook_key = "logbook"
-
-live saved =
-  storage.slot(logbook_key, Logbook(), from_text: Logbook.read, on.outside_change: land())
-
-pub live logbook = @backlog?.own else @saved.value
-
-// After a save fails, the slot neither takes another tab's logbook nor adds to it. So until one
-// works, this has the logbook that's played here, and the stored one that it's up to date with.
-data Backlog { own: Logbook, stored: Logbook }
-var backlog: Backlog? = none
-live other_tabs = storage.watch(logbook_key, on.outside_change: hear_other_tab())
+// Another tab's move makes a word that's afloat arrive at once, as one of this tab's does.
+live saved = saved_logbook(on.outside_change: land())
+pub live logbook = @saved.logbook
 
 pub var id: RiverId = addressed_river()
 pub live river_name = @id.name()
@@ -126,9 +118,8 @@ pub fn ask_for_message_hint(message: MessageId) {
 }
 
 pub fn ask_for_label_hint() {
-  land()
-  (name, played, asked) = (@river_name, @puzzle, @village)
-  save(it => it.record_label_hint(name, played, asked))
+  asked = @village
+  record((book, name, played) => book.record_label_hint(name, played, asked))
 }
 
 // Fails with a Refusal, and makes no move, if the message is no puzzle from this village.
@@ -144,50 +135,20 @@ pub fn whisper(said: Word) {
 
 pub fn start_over(name: Str) {
   land()
-  save(it => it.start_over(name))
+  @saved.change(book => book.start_over(name))
   @village = 0
 }
 
-// A new move doesn't wait for a word that's still afloat, which arrives at once.
 fn make(move: Move) {
+  record((book, name, played) => book.record(name, played, move))
+}
+
+// Adds a move to this river's game. It doesn't wait for a word that's afloat, which arrives at
+// once. `add` can't read a var, so it's handed the river's name and its puzzle.
+fn record(add: pure fn(edit Logbook, Str, Puzzle)) {
   land()
   (name, played) = (@river_name, @puzzle)
-  save(it => it.record(name, played, move))
-}
-
-fn save(change: pure fn(edit Logbook)) {
-  // A tab that was frozen may not have heard of another's save.
-  catch_up()
-  if @saved.has_failed {
-    var changed = copy @logbook
-    change(edit changed)
-    @saved.set(changed)
-  } else {
-    @saved.change(change)
-  }
-
-  @backlog = none
-  if @saved.has_failed {
-    @backlog = Backlog { own: @saved.value, stored: read_stored() }
-  }
-}
-
-fn hear_other_tab() {
-  if @backlog is not none { land() }
-  catch_up()
-}
-
-fn catch_up() {
-  if edit @backlog is some(backlog) {
-    stored = read_stored()
-    backlog.own.catch_up(backlog.stored, stored)
-    backlog.stored = stored
-  }
-}
-
-fn read_stored() -> Logbook {
-  text = Storage.get(:local, logbook_key) else return Logbook()
-  Logbook.read(text) else Logbook()
+  @saved.change(book => add(edit book, name, played))
 }
 
 fn land() {
