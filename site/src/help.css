@@ -2,7 +2,7 @@
 
 header { display: flex; align-items: start; justify-content: space-between; gap: 1rem }
 h2 { margin: 0; font-size: 1.4rem }
-b { font: 700 1.15em var(--font-heading) }
+.help :global(b) { font: 700 1.15em var(--font-heading) }
 p, ol { color: var(--foreground) }
 .orders p { margin: 0 }
 .helps p { margin: 0 }

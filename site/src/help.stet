@@ -1,9 +1,9 @@
 // The dialog that explains the game.
 import icons { Icon }
 import widgets/dialog { Dialog }
+import ./label { Label }
 import ./rules/change { Change }
 import ./rules/course { carry }
-import ./rules/wording { formula }
 import ./spelling { Echo }
 
 pub view Help(on.close) {
@@ -63,8 +63,8 @@ pub view Help(on.close) {
 
 view Order(first: Change, second: Change) {
   <p>
-    <small><b>{formula(first)}</b>" {first.place.wording}, then "</small>
-    <small><b>{formula(second)}</b>" {second.place.wording}"</small>
+    <small><Label change={first}/>", then "</small>
+    <small><Label change={second}/></small>
     <Echo said="lupo" heard={carry([first, second], "lupo")}/>
   </p>
 }

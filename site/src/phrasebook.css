@@ -26,7 +26,7 @@ small { color: var(--muted-foreground) }
   cursor: pointer;
 }
 
-.choice b { font: 700 1.1rem var(--font-heading) }
+.choice :global(b) { font: 700 1.1rem var(--font-heading) }
 .choice small { font-size: 0.75rem }
 .crossed .choice { border-style: dashed; background: none; color: var(--muted-foreground) }
 .crossed .name { text-decoration: line-through }

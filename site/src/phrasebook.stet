@@ -1,10 +1,11 @@
 // The dialog in which the player picks a label for a stretch.
 import icons { Icon }
 import widgets/dialog { Dialog }
+import ./label { Label }
 import ./play
 import ./rules/change { Change }
 import ./rules/river { Stretch }
-import ./rules/wording { background, describe, formula, name_stretch }
+import ./rules/wording { background, describe, name_stretch }
 import ./spelling { Echo }
 
 pub view Phrasebook() {
@@ -58,7 +59,7 @@ view Choice(stretch: Stretch, change: Change) {
       aria-pressed={play.label_of(stretch) == change}
       on.click={play.pencil(stretch, change)}
     >
-      <span class="name"><b>{formula(change)}</b>" {change.place.wording}"</span>
+      <span class="name"><Label change={change}/></span>
       <Echo said={example} heard={change.apply(example)}/>
       <small>{history}</small>
     </button>

@@ -1,11 +1,11 @@
 // Shows words, with the letters that the river changed picked out.
 import diff
 
-// Shows a word, and marks the letters that it doesn't share with `other`.
-pub view Spelling(word: Str, other: Str) {
+// Shows a word, and marks the letters that it doesn't share with `other`, if there is one.
+pub view Spelling(word: Str, other: Str? = none) {
   <span class="spelling">
     if word.is_empty() { <i>"silence"</i> }
-    for i, letter in compare(word, other) key i {
+    for i, letter in compare(word, other else word) key i {
       if letter.is_shared { "{letter.char}" } else { <mark>"{letter.char}"</mark> }
     }
   </span>

@@ -32,9 +32,9 @@ button:hover { scale: 1.06 }
   box-shadow: 0 0.1em 0.3em rgb(0 30 50 / 0.2);
 }
 
-.tag b { font-family: var(--font-heading) }
-.tag small { font-size: 0.8em; color: inherit }
+.tag :global(b) { font-family: var(--font-heading) }
+.tag :global(.where) { font-size: 0.8em }
 .tag.blank { place-content: center; width: 2em; height: 2em; padding: 0; border-radius: 50%; font-size: 1.15em }
 .tag.confirmed { border: 1.5px solid var(--paper); background: light-dark(#2f6b45, #27573c); color: #fff }
 .tag.rejected { border-color: var(--wrong); color: var(--wrong) }
-.tag.rejected b { text-decoration: line-through }
+.tag.rejected :global(b) { text-decoration: line-through }

@@ -1,7 +1,8 @@
 // The things on the map that can be read and pressed.
+import ../label { Label }
 import ../play
 import ../rules/river { Stretch }
-import ../rules/wording { describe, formula, name_stretch }
+import ../rules/wording { describe, name_stretch }
 import ./chart { Stream, height, width }
 import ./point { Point }
 
@@ -50,8 +51,7 @@ pub view StretchTag(stretch: Stretch, stream: Stream) {
       on.click={play.open_phrasebook(stretch)}
     >
       if @label is some(change) {
-        <b>{formula(change)}</b>
-        <small>" {change.place.wording}"</small>
+        <Label change={change}/>
       } else {
         <b>"?"</b>
       }

@@ -22,7 +22,7 @@ pub view Drifter(voyage: Voyage) {
       if @is_known {
         <Spelling word={@spellings[@changes_met]} other={@spellings[max(@changes_met - 1, 0)]}/>
       } else if play.drifted < sinks_at {
-        <Spelling word={voyage.said} other={voyage.said}/>
+        <Spelling word={voyage.said}/>
       } else {
         <span class="murmur"><i></i><i></i><i></i></span>
       }

@@ -70,7 +70,7 @@ pub view Wanted(id: MessageId, message: Str) {
       match clue {
         :nudge(change) => "Put “{describe(change)}” to work for you."
         :spelling(_, spelling) => {
-          "Your word could reach that stretch as "<Spelling word={spelling} other={spelling}/>"."
+          "Your word could reach that stretch as "<Spelling word={spelling}/>"."
         }
       }
     </p>

@@ -26,5 +26,5 @@ li::before {
   background: var(--paper);
 }
 
-b { font: 700 1rem var(--font-heading) }
+li :global(b) { font: 700 1rem var(--font-heading) }
 li :global(.spelling) { font-size: 1.15rem; overflow-wrap: anywhere }

@@ -1,8 +1,8 @@
 // The stretches from the chosen village to the sea, and what each did to the latest word from
 // there. This gives the river's secrets away, so it's only drawn once they've all been found.
+import ../label { Label }
 import ../play
 import ../rules/course { stages }
-import ../rules/wording { formula }
 import ../spelling { Spelling }
 
 pub view Journey() {
@@ -15,12 +15,12 @@ pub view Journey() {
     <ol class="journey">
       if @latest is some(note) {
         <li>
-          <span class="muted">"You whispered "</span><Spelling word={note.said} other={note.said}/>
+          <span class="muted">"You whispered "</span><Spelling word={note.said}/>
         </li>
       }
       for passed, change in @course key passed {
         <li>
-          <span><b>{formula(change)}</b>" {change.place.wording} "</span>
+          <span><Label change={change}/>" "</span>
           if @spellings is some(spellings) {
             <span class.muted={spellings[passed + 1] == spellings[passed]}>
               <Spelling word={spellings[passed + 1]} other={spellings[passed]}/>

@@ -9,4 +9,4 @@ strong { white-space: nowrap }
 ul { display: grid; gap: 0.15rem; margin: 0; padding: 0; list-style: none }
 li { display: flex; flex-wrap: wrap; align-items: baseline; gap: 0 0.4rem; margin: 0 }
 li, .named { font-size: 0.8rem }
-b { font: 700 0.95rem var(--font-heading) }
+li :global(b) { font: 700 0.95rem var(--font-heading) }

@@ -1,10 +1,11 @@
 // The Hint button of a village that's being labeled, and what its latest hint did.
 import icons { Icon }
+import ../label { Label }
 import ../play
 import ../rules/game { Cross }
 import ../rules/label_hint { Ruling }
 import ../rules/word { Word }
-import ../rules/wording { describe, formula, name_side }
+import ../rules/wording { describe, name_side }
 import ../spelling { Spelling }
 
 live is_waterfall = play.river.villages[play.village].reach.size == 2
@@ -23,7 +24,7 @@ pub view LabelHints(on.offer: Word) {
         some(:restore(crosses)) => <Restored crosses={crosses}/>
         some(:cross_off(rulings, fitting)) => <CrossedOff rulings={rulings} fitting={fitting}/>
         some(:whisper(word)) => <p>
-          "Try whispering "<Spelling word={word} other={word}/>", which Hint puts in the box. "
+          "Try whispering "<Spelling word={word}/>", which Hint puts in the box. "
           "The {if @is_waterfall { "pairs" } else { "labels" }} that fit don't all agree on it."
         </p>
         some(:pencil(labels)) => <p>
@@ -66,13 +67,11 @@ view CrossedOff(rulings: [Ruling], fitting: Int) {
 }
 
 view Reason(ruling: Ruling) {
-  label = ruling.cross.label
-
   <li>
-    <span><b>{formula(label)}</b>" {label.place.wording}: "</span>
+    <span><Label change={ruling.cross.label}/>": "</span>
     if ruling.evidence is some(evidence) {
       <span>
-        <Spelling word={evidence.said} other={evidence.said}/>" would be "
+        <Spelling word={evidence.said}/>" would be "
         <Spelling word={evidence.predicted} other={evidence.heard}/>
       </span>
     }

@@ -31,7 +31,7 @@ view Comparison(note: Note) {
     <small class="remark fits"><Icon name={icons.check}/>"fits your map"</small>
   } else {
     <small class="remark clashes">
-      <Icon name={icons.x}/>"your map says "<Spelling word={predicted} other={predicted}/>
+      <Icon name={icons.x}/>"your map says "<Spelling word={predicted}/>
     </small>
   }
 }

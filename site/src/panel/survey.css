@@ -20,7 +20,7 @@
   cursor: pointer;
 }
 
-.slot b { font: 700 1.1rem var(--font-heading) }
+.slot :global(b) { font: 700 1.1rem var(--font-heading) }
 .slot:hover { border-color: var(--primary-text) }
 .confirmed .slot { border: 1.5px solid var(--sure); color: var(--foreground); opacity: 1; cursor: default }
 

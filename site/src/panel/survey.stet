@@ -1,9 +1,10 @@
 // The labels on the water below the chosen village, and what checking them has shown.
 import icons { Icon }
+import ../label { Label }
 import ../play
 import ../rules/river { Evidence, Stretch }
 import ../rules/word { Word }
-import ../rules/wording { formula, name_stretch }
+import ../rules/wording { name_stretch }
 import ../spelling { Spelling }
 import ./label_hints { LabelHints }
 
@@ -46,7 +47,7 @@ view Slot(stretch: Stretch, is_confirmed: Bool) {
     <h3>{name_stretch(play.river, stretch)}</h3>
     <button class="plain slot" disabled={is_confirmed} on.click={play.open_phrasebook(stretch)}>
       if play.label_of(stretch) is some(change) {
-        <span><b>{formula(change)}</b>" {change.place.wording}"</span>
+        <span><Label change={change}/></span>
       } else {
         <span>"Choose a label"</span>
       }
@@ -73,7 +74,7 @@ view Rejection(evidence: Evidence, is_pair: Bool) {
     </p>
     <dl>
       <div>
-        <dt>"Whispered here"</dt><dd><Spelling word={evidence.said} other={evidence.said}/></dd>
+        <dt>"Whispered here"</dt><dd><Spelling word={evidence.said}/></dd>
       </div>
       <div>
         <dt>"Your map says"</dt>

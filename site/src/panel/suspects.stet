@@ -1,8 +1,9 @@
 // A list of the labels on offer, to have in view while thinking up a word, and to cross off.
+import ../label { Label }
 import ../play
 import ../rules/change { Change }
 import ../rules/river { Stretch }
-import ../rules/wording { describe, formula, name_side, name_stretch }
+import ../rules/wording { describe, name_side, name_stretch }
 
 pub view Suspects() {
   live survey = play.game.surveys[play.village]
@@ -11,7 +12,9 @@ pub view Suspects() {
     <h3 id="suspects">"Each stretch does one of these"</h3>
     if @survey.is_confirmed {
       <ul class="suspects">
-        for change in play.river.phrasebook { <li class="chip"><Label change={change}/></li> }
+        for change in play.river.phrasebook {
+          <li class="chip"><span><Label change={change}/></span></li>
+        }
       </ul>
     } else {
       <p class="muted">"Press a label to cross it off, and again to restore it."</p>
@@ -35,13 +38,9 @@ view Checklist(stretch: Stretch) {
           aria-pressed={play.is_crossed(stretch, change)}
           on.click={play.toggle_cross(stretch, change)}
         >
-          <Label change={change}/>
+          <span><Label change={change}/></span>
         </button>
       </li>
     }
   </ul>
-}
-
-view Label(change: Change) {
-  <span><b>{formula(change)}</b>" {change.place.wording}"</span>
 }
