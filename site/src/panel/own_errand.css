@@ -7,10 +7,5 @@ p { margin: 0 }
 .line { display: flex; flex-wrap: wrap; align-items: center; justify-content: space-between; gap: 0.2rem 0.75rem }
 .asked b { font: 700 1.35rem var(--font-heading) }
 
-form { display: flex; flex-direction: row; gap: 0.4rem; max-width: none }
+form { display: block; max-width: none; --word-size: 1.05rem }
 form button { flex: none }
-input { flex: 1; min-width: 0; font: 1.05rem var(--font-heading); letter-spacing: 0.04em }
-input::placeholder { font-style: italic; letter-spacing: 0 }
-
-.danger { font-size: 0.875rem }
-.danger:not(:empty) { margin-top: 0.5rem }

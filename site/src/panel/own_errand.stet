@@ -4,7 +4,7 @@ import ../rules/own_message { Refusal }
 import ../rules/puzzle { Request }
 import ../rules/word { max_letters }
 import ./errand { Wanted }
-import ./whisper_form { complaint_about }
+import ./word_box { Draft, WordBox }
 
 fn explain(refusal: Refusal, message: Str) -> Text {
   village = play.name_of(play.village)
@@ -16,22 +16,16 @@ fn explain(refusal: Refusal, message: Str) -> Text {
 }
 
 pub view OwnErrand() {
-  var typed = ""
-  var complaint = ""
+  var draft = Draft {}
 
   fn submit() {
-    message = word.read(@typed) catch problem {
-      @complaint = complaint_about(problem)
-      return
-    }
-
+    message = @draft.read() else return
     play.set_own_message(message) catch refusal {
-      @complaint = explain(refusal, message)
+      @draft.complaint = explain(refusal, message)
       return
     }
 
-    @typed = ""
-    @complaint = ""
+    @draft = Draft {}
     play.walk_to(play.village)
   }
 
@@ -41,22 +35,15 @@ pub view OwnErrand() {
       if play.game.own is some(own) { <OwnRequest request={own.request}/> }
     </div>
     <form on.submit={submit()}>
-      <input
+      <WordBox
+        draft={edit @draft}
+        complaint_id="own-complaint"
         id="own-word"
-        aria-describedby="own-complaint"
-        aria-invalid={if @complaint != "" { "true" }}
         placeholder="a name, perhaps"
-        autocomplete="off"
-        autocapitalize="none"
-        spellcheck="false"
-        value={edit @typed}
-        on.input={@complaint = ""}
-      />
-      <button>"Ask for it"</button>
+      >
+        <button>"Ask for it"</button>
+      </WordBox>
     </form>
-    <p id="own-complaint" class="danger" role="alert">
-      if @complaint != "" { {@complaint} }
-    </p>
   </section>
 }
 

@@ -7,7 +7,8 @@ import ./own_errand { OwnErrand }
 import ./stars { Finale, Stars }
 import ./survey { Survey }
 import ./suspects { Suspects }
-import ./whisper_form { Draft, WhisperForm }
+import ./whisper_form { WhisperForm }
+import ./word_box { Draft }
 
 const errand_lesson = "Every stretch is labeled, and a ship is waiting for news. The river will garble whatever you send, so garble it first."
 const parting_words = "Stay and whisper for as long as you like. It won't cost you a star."

@@ -2,26 +2,13 @@
 import icons { Icon }
 import ../play
 import ../rules/nonsense { make_up_word }
-import ../rules/word { Problem, max_letters }
-
-pub table complaint_about(problem: Problem) -> Text {
-  :blank       => "Type a word first. Any nonsense will do."
-  :not_letters => "The river carries one word at a time, in the letters a to z."
-  :too_long    => "That's too much of a mouthful. Keep it to {max_letters} letters."
-}
-
-// What's in the box, and why it couldn't be whispered.
-pub data Draft { typed: Text = "", problem: Problem? = none }
+import ./word_box { Draft, WordBox }
 
 pub view WhisperForm(edit draft: Draft) {
   fn submit() {
-    said = word.read(@draft.typed) catch e {
-      @draft.problem = e
-      return
-    }
-
+    said = @draft.read() else return
     play.whisper(said)
-    @draft.typed = ""
+    @draft = Draft {}
   }
 
   fn invent() {
@@ -38,19 +25,13 @@ pub view WhisperForm(edit draft: Draft) {
         }
       </select>
     </div>
-    <div class="entry">
-      <input
-        id="word"
-        aria-label="Word"
-        aria-describedby="word-complaint"
-        aria-invalid={if @draft.problem is not none { "true" }}
-        placeholder="a made-up word"
-        autocomplete="off"
-        autocapitalize="none"
-        spellcheck="false"
-        value={edit @draft.typed}
-        on.input={@draft.problem = none}
-      />
+    <WordBox
+      draft={edit @draft}
+      complaint_id="word-complaint"
+      id="word"
+      aria-label="Word"
+      placeholder="a made-up word"
+    >
       <button
         type="button"
         class="icon"
@@ -61,9 +42,6 @@ pub view WhisperForm(edit draft: Draft) {
         <Icon name={icons.dices}/>
       </button>
       <button class="primary">"Whisper"</button>
-    </div>
-    <p id="word-complaint" class="danger" role="alert">
-      if @draft.problem is some(problem) { {complaint_about(problem)} }
-    </p>
+    </WordBox>
   </form>
 }
