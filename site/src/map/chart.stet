@@ -38,33 +38,41 @@ pub fn Chart.new(river: River, seed: Int) -> Chart {
   Chart { towns, seed }
 }
 
-// The room that each town's sign needs, and then its tags. The sizes are those of the smallest map,
-// where the text is largest for it. The very widest are short of a little margin, or else two signs
-// and two tags in one row would push the tags off their water.
-fn plots(towns: [Town], river: River) -> List<Plot> {
-  river.numbers().flat_map(village => {
-    letters = F64(river.villages[village].name.size)
-    sign = Plot {
-      center: towns[village].square,
-      width: min(42.0 + 15.0 * letters, 152.0),
-      height: 44.0,
-    }
+// Something on the map that has words on it, and needs room for them.
+type Placard = sign(village: Int) | tag(village: Int, part: Int)
 
-    [sign] + towns[village].streams.map(stream => Plot {
-      center: stream.tag,
-      width: 184.0,
-      height: 60.0,
-    })
+fn placards(river: River) -> List<Placard> {
+  river.numbers().flat_map(village => {
+    tags = List.filled_by(river.villages[village].reach.size, part => Placard.tag(village, part))
+    [Placard.sign(village)] + tags
   })
 }
 
+// The sizes are those of the smallest map, where the text is largest for it. The very widest are
+// short of a little margin, or else two signs and two tags in one row would push the tags off their
+// water.
+fn Placard.plot(self, towns: [Town], river: River) -> Plot {
+  match self {
+    :sign(village) => {
+      letters = F64(river.villages[village].name.size)
+      Plot { center: towns[village].square, width: min(42.0 + 15.0 * letters, 152.0), height: 44.0 }
+    }
+    :tag(village, part) => Plot {
+      center: towns[village].streams[part].tag,
+      width: 184.0,
+      height: 60.0,
+    }
+  }
+}
+
 fn make_room(edit towns: List<Town>, river: River) {
-  spaced = spread(plots(towns, river), width)
-  var next = 0
-  for edit town in towns {
-    town.square = spaced[next].center
-    for part in 0..town.streams.size { town.streams[part].tag = spaced[next + 1 + part].center }
-    next += 1 + town.streams.size
+  crowd = placards(river)
+  spaced = spread(crowd.map(placard => placard.plot(towns, river)), width)
+  for i, placard in crowd {
+    match placard {
+      :sign(village) => towns[village].square = spaced[i].center
+      :tag(village, part) => towns[village].streams[part].tag = spaced[i].center
+    }
   }
 }
 

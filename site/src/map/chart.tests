@@ -32,7 +32,7 @@ test "villages stay on the map, and clear of each other" (seed: u16) {
 test "signs and tags don't overlap, and each tag stays over its own water" (id: RiverId) {
   river = id.plan().puzzle().river
   towns = Chart(river, id.seed()).towns
-  spaced = plots(towns, river)
+  spaced = placards(river).map(placard => placard.plot(towns, river))
   for i, plot in spaced {
     for other in spaced[..i] { expect plot.overlap(other) < 1.0 }
   }

@@ -1,6 +1,6 @@
 // The map, which is an SVG picture with HTML signs laid over it.
 import ../play
-import ./chart { height, width }
+import ./chart { height, mouth, width }
 import ./scenery { Land }
 import ./ship { Ship }
 import ./signs { StretchTag, VillageSign }
@@ -9,7 +9,14 @@ import ./voyage { Drifter, Mouth }
 import ./water { Water }
 
 pub view RiverMap() {
-  <section class="landscape" aria-label="Map">
+  // The style sheets get the chart's measures from here.
+  <section
+    class="landscape"
+    aria-label="Map"
+    style.--chart-width={width}
+    style.--chart-height={height}
+    style.--mouth-y={mouth.y}
+  >
     <div class="sheet">
       // The land has a picture of its own, so that it isn't painted again whenever the water moves.
       <svg viewBox="0 0 {width} {height}" aria-hidden="true"><Land chart={play.layout}/></svg>

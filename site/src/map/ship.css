@@ -1,7 +1,7 @@
 .anchorage { position: relative; justify-self: end; display: grid; place-items: center; min-width: 34cqw; height: 1.35em }
 
-/* The ship is drawn to the chart's scale, behind the bubble. */
-svg { position: absolute; bottom: 100%; z-index: -1; width: calc(100cqw * 90 / 720); overflow: visible }
+/* The ship is drawn to the chart's scale, where its viewBox is 90 wide, and behind the bubble. */
+svg { position: absolute; bottom: 100%; z-index: -1; width: calc(100cqw * 90 / var(--chart-width)); overflow: visible }
 
 path { stroke: var(--outline); stroke-width: 1.3; stroke-linejoin: round }
 
