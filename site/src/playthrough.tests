@@ -1,10 +1,53 @@
 // Whole games, played through the page.
-import test_tabs { css, open_tab, wait }
-import ./player { confirm, deliver_all, label_truly, pencil }
+import test_tabs { BrowserTab, css, open_tab, wait }
+import ./player { confirm, deliver_all, label_truly, pencil, stars }
 import ./rules/atlas { Level }
 import ./rules/river_id { RiverId }
 
 with test_tabs
+
+// Whispers where the player is standing, and returns what the mouth says.
+fn say(tab: BrowserTab, word: Str) -> Text {
+  tab.type("Word", word)
+  tab.click("Whisper")
+  wait(3s)
+  tab.texts(css(".mouth")).join("")
+}
+
+fn choose_and_check(tab: BrowserTab, label: Str, replacing: Str = "Choose a label") {
+  tab.click(css(".slot", text: replacing))
+  tab.click(label)
+  tab.click("Check this label")
+}
+
+test "the first game in README.md plays as it's shown" {
+  set_time_limit(2m)
+  tab = open_tab("/")
+  tab.set_frame_rate(4)
+  expect say(tab, "hotel") == "From Chinwag: otel"
+  choose_and_check(tab, "drop h everywhere")
+  expect tab.is_visible("Confirmed.")
+
+  tab.click("On to Earshot")
+  expect say(tab, "peta") == "From Earshot: pet"
+  choose_and_check(tab, "drop vowel at the end")
+
+  tab.click("On to Natterby")
+  expect say(tab, "peta") == "From Natterby: peda"
+  choose_and_check(tab, "p t k → b d g at the start")
+  expect tab.texts(css(".rejection dd")) == ["ata", "ata", "ada"]
+  choose_and_check(tab, "p t k → b d g between vowels", replacing: "p t k → b d g at the start")
+
+  expect tab.texts(css(".request")) == ["more from Earshot", "water from Natterby"]
+  expect say(tab, "more") == "From Earshot: mor"
+  expect say(tab, "morea") == "From Earshot: more" and tab.is_visible("It arrived intact.")
+
+  tab.click("On to Natterby")
+  expect say(tab, "water") == "From Natterby: wader"
+  expect say(tab, "wather") == "From Natterby: water"
+  expect tab.attribute(css(".finale .star-row"), "aria-label") == "2 of 3 stars"
+  expect stars(tab) == ["1 wrong label", "7 of 10 whispers", "No hints"]
+}
 
 test "every river of the atlas can be won on a phone, and so can a wild one" {
   set_time_limit(2m)
